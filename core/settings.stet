@@ -1,0 +1,41 @@
+// What the owner chooses, and the units that it's given in.
+
+// The size of a sensor reading, in the converter's counts. Zero is left out, since a threshold of
+// zero would be crossed by silence.
+pub type Level = Int where 1 <= it <= 32_767
+
+// Tenths of a degree Celsius.
+pub type Temperature = i16
+
+// A length of time that isn't negative.
+pub type Span = Duration where it >= 0s
+
+// The range that both thresholds stay in, whatever the weather does.
+pub data Bounds { lowest: Level, highest: Level } where lowest <= highest
+
+pub data BadBounds { lowest: Int, highest: Int }
+
+BadBounds is Shown {
+  fn text(self) -> Text {
+    "the bounds have to be in order and from 1 to 32767, but are {@lowest} and {@highest}"
+  }
+}
+
+// Checks bounds that come from outside, such as a menu or a file.
+pub fn Bounds.new(lowest: Int, highest: Int) -> Bounds fails BadBounds {
+  claim succeeds == (1 <= lowest <= highest <= 32_767)
+  claim if succeeds { result.lowest == lowest and result.highest == highest }
+
+  if not (1 <= lowest <= highest <= 32_767) { fail BadBounds { lowest, highest } }
+  Bounds { lowest, highest }
+}
+
+pub data Settings {
+  bounds: Bounds = Bounds { lowest: 30, highest: 2000 },
+
+  // How warm an animal's coat is. The sensor only sees how much that differs from the air.
+  coat_temperature: Temperature = 300,
+
+  // The faintest pulse that's worth a picture, in counts for each degree of that difference.
+  counts_per_degree: u8 = 8,
+}
