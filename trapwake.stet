@@ -4,12 +4,19 @@ pub module
 
 must not panic
 
+import ./core/detector
 import ./core/settings
 import ./core/tuner
 
-pub type Level = settings.Level
-
 pub type BadBounds = settings.BadBounds
 pub type Bounds = settings.Bounds
+pub type Level = settings.Level
 pub type Settings = settings.Settings
+pub type Span = settings.Span
+
+pub type Strength = tuner.Strength
 pub type Thresholds = tuner.Thresholds
+
+pub type Direction = detector.Direction
+pub type Evidence = detector.Evidence
+pub type Reading = detector.Reading

@@ -38,4 +38,9 @@ pub data Settings {
 
   // The faintest pulse that's worth a picture, in counts for each degree of that difference.
   counts_per_degree: u8 = 8,
-}
+
+  // The time from the first pulse's peak to the second pulse. Anything quicker is an insect or an
+  // electrical spike, and anything slower is two separate things.
+  min_gap: Span = 50ms,
+  max_gap: Span = 3s,
+} where min_gap <= max_gap

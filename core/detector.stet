@@ -1,0 +1,145 @@
+// Finds an animal in the sensor's readings. A body that crosses the sensor's view passes one
+// element and then the other, which makes a pulse on each side of zero.
+import ./settings { Settings, Temperature }
+import ./tuner { Strength, Thresholds }
+
+// The signal is the left element minus the right. Times count from when the driver was made.
+pub data Reading { at: Duration, signal: i16 }
+
+pub type Direction = left_to_right | right_to_left | unknown
+
+// Why the driver believed that there was an animal.
+pub data Evidence {
+  hinted_at: Duration,  // When the first pulse crossed the hint threshold.
+  first: Reading,       // The first pulse's peak.
+  second: Reading,      // The reading of the second pulse that confirmed it.
+  thresholds: Thresholds,
+  air: Temperature,
+  direction: Direction,
+}
+
+// What it takes to confirm an animal: two strong pulses on opposite sides of zero, a plausible time
+// apart.
+pub spec fn is_confirmation(evidence: Evidence, settings: Settings) -> Bool {
+  first = Int(evidence.first.signal)
+  second = Int(evidence.second.signal)
+  needed = evidence.thresholds.confirm
+
+  ((first >= needed and second <= -needed) or (first <= -needed and second >= needed))
+    and settings.min_gap <= evidence.second.at - evidence.first.at <= settings.max_gap
+    and settings.bounds.lowest <= evidence.thresholds.hint <= needed <= settings.bounds.highest
+}
+
+// After any strong pulse, the signal has to stay under the hint threshold for this long before the
+// next one counts. Waving grass doesn't, so it can't make one pair after another.
+const calm_time = 500ms
+
+// If the signal never calms, the detector starts again anyway, at the first dip after this long.
+// Otherwise a gale would blind the trap, however low the owner had set the highest threshold.
+const longest_restlessness = 10s
+
+pub data Pulse { hinted_at: Duration, peak: Reading }
+pub data Unrest { since: Duration, last_movement: Duration }
+
+pub type Detector = quiet | following(Pulse) | restless(Unrest)
+
+pub type Finding = nothing | background(Strength) | animal(Evidence)
+
+pub fn Reading.strength(self) -> Strength { Int(@signal).abs() }
+
+// A detector that has forgotten everything, and waits for the signal to be calm.
+pub fn restless_from(now: Duration) -> Detector {
+  :restless(Unrest { since: now, last_movement: now })
+}
+
+pub fn Detector.observe(
+  edit self,
+  reading: Reading,
+  thresholds: Thresholds,
+  air: Temperature,
+  settings: Settings,
+) -> Finding {
+  (next, finding) = match self {
+    :quiet => (listen(reading, thresholds), Finding.nothing)
+    :following(pulse) => follow(pulse, reading, thresholds, air, settings)
+    :restless(unrest) => wait_for_calm(unrest, reading, thresholds, settings)
+  }
+
+  self = next
+  finding
+}
+
+fn listen(reading: Reading, thresholds: Thresholds) -> Detector {
+  if reading.strength() < thresholds.hint { return :quiet }
+  :following(Pulse { hinted_at: reading.at, peak: reading })
+}
+
+fn follow(
+  pulse: Pulse,
+  reading: Reading,
+  thresholds: Thresholds,
+  air: Temperature,
+  settings: Settings,
+) -> (Detector, Finding) {
+  gap = reading.at - pulse.peak.at
+  if gap > settings.max_gap { return (restless_from(reading.at), :nothing) }
+
+  // The height is positive on the first pulse's side of zero.
+  height = if pulse.peak.signal > 0 { Int(reading.signal) } else { -Int(reading.signal) }
+  peak = pulse.peak.strength()
+  if height > peak {
+    return (:following(Pulse { ..pulse, peak: reading }), :nothing)
+  }
+
+  if peak < thresholds.confirm {
+    // It has to fall well below the hint, or noise on an animal's rising edge would end it.
+    has_ended = height <= thresholds.hint / 2
+    return if has_ended { (:quiet, :background(peak)) } else { (:following(pulse), :nothing) }
+  }
+
+  // The two elements see the same body, so their pulses are alike. A flash of sunlight makes one
+  // pulse and a small rebound.
+  if -height < max(thresholds.confirm, peak / 3) { return (:following(pulse), :nothing) }
+  if gap < settings.min_gap { return (restless_from(reading.at), :nothing) }
+
+  evidence = Evidence {
+    hinted_at: pulse.hinted_at,
+    first: pulse.peak,
+    second: reading,
+    thresholds,
+    air,
+    direction: direction(pulse.peak.signal, air, settings.coat_temperature),
+  }
+
+  (restless_from(reading.at), :animal(evidence))
+}
+
+fn wait_for_calm(
+  unrest: Unrest,
+  reading: Reading,
+  thresholds: Thresholds,
+  settings: Settings,
+) -> (Detector, Finding) {
+  lasted = reading.at - unrest.since
+  if reading.strength() < thresholds.hint {
+    is_over = reading.at - unrest.last_movement >= calm_time or lasted >= longest_restlessness
+    return (if is_over { :quiet } else { :restless(unrest) }, :nothing)
+  }
+
+  // An animal's second pulse is over within the longest gap. What goes on moving is background.
+  finding: Finding = if lasted > settings.max_gap {
+    :background(reading.strength())
+  } else {
+    :nothing
+  }
+
+  (:restless(Unrest { ..unrest, last_movement: reading.at }), finding)
+}
+
+// In air that's hotter than its coat an animal looks cold, so its pulses come the other way round.
+// Within two degrees of the coat, there's no telling which.
+fn direction(first_signal: i16, air: Temperature, coat: Temperature) -> Direction {
+  contrast = Int(coat) - air
+  if contrast.abs() < 20 { return :unknown }
+  if (first_signal > 0) == (contrast > 0) { :left_to_right } else { :right_to_left }
+}

@@ -1,0 +1,99 @@
+const fixed = Thresholds { hint: 100, confirm: 200 }
+
+// Gives a quiet detector a reading at each step, and returns all that it finds.
+fn findings(signals: [i16], step: Duration = 100ms) -> List<Finding> {
+  var detector = Detector.quiet, found = List<Finding>()
+  for index, signal in signals {
+    finding = detector.observe(Reading { at: step * index, signal }, fixed, 100, Settings {})
+    if finding is not :nothing { found.push(finding) }
+  }
+
+  found
+}
+
+fn animals(signals: [i16], step: Duration = 100ms) -> Int {
+  findings(signals, step).count(finding => finding is :animal(_))
+}
+
+test "a pair of pulses is an animal, and the evidence says why" {
+  evidence = Evidence {
+    hinted_at: 100ms,
+    first: Reading { at: 200ms, signal: 400 },
+    second: Reading { at: 600ms, signal: -250 },
+    thresholds: fixed,
+    air: 100,
+    direction: :left_to_right,
+  }
+
+  expect findings([0, 120, 400, 300, 0, -150, -250, -400, 0]) == [:animal(evidence)]
+}
+
+test direction {
+  400, 100, 300  => :left_to_right
+  -400, 100, 300 => :right_to_left
+  400, 380, 300  => :right_to_left
+  -400, 380, 300 => :left_to_right
+  400, 280, 300  => :left_to_right
+  400, 281, 300  => :unknown
+  400, 319, 300  => :unknown
+}
+
+test "both pulses have to reach the confirm threshold" {
+  expect animals([200, -200]) == 1
+  expect animals([-200, 200]) == 1
+  expect animals([199, -200, 0]) == 0
+  expect animals([200, -199, 0]) == 0
+  expect animals([-32_768, 32_767]) == 1
+}
+
+test "the gap has to be an animal's" {
+  expect animals([300, -300], 49ms) == 0
+  expect animals([300, -300], 50ms) == 1
+  expect animals([300, -300], 3s) == 1
+  expect animals([300, -300], 3001ms) == 0
+}
+
+test "a lone pulse, with or without a rebound, is neither an animal nor background" {
+  expect findings([900, 0, 0, 900, 0]) == []
+  expect findings([900, 0, -299, 0]) == []
+  expect animals([900, 0, -300, 0]) == 1
+}
+
+test "a weak pulse is background, and doesn't hide the animal that follows it" {
+  expect findings([99, 0]) == []
+  expect findings([100, 150, 50]) == [:background(150)]
+  expect animals([150, 0, 300, -300]) == 1
+  expect animals([150, -120, -300, 300]) == 1
+}
+
+test "noise on a rising edge doesn't end the pulse" {
+  expect findings([105, 51, 130, 300, -300]) is [:animal(_)]
+}
+
+test "a second animal counts once the signal has been calm for half a second" {
+  expect animals([300, -300, 0, 0, 0, 0, 300, -300]) == 1
+  expect animals([300, -300, 0, 0, 0, 0, 0, 300, -300]) == 2
+}
+
+fn waving(cycles: Size) -> List<i16> {
+  var signals = List<i16>()
+  for _ in 0..cycles { signals.extend([500, 0, -500, 0]) }
+  signals
+}
+
+test "steady waving counts once, and is background after three seconds" {
+  expect findings(waving(8)) is [:animal(_)]
+  expect findings(waving(9)) is [:animal(_), :background(500)]
+}
+
+test "waving that the thresholds can't rise above counts every ten seconds" {
+  expect animals(waving(75)) == 3
+}
+
+test "a stuck sensor makes one hint and no more" {
+  var detector = Detector.quiet
+  for tick in 0..600 {
+    _ = detector.observe(Reading { at: 100ms * tick, signal: 900 }, fixed, 100, Settings {})
+    expect (detector is :following(_)) == (tick <= 30)
+  }
+}
