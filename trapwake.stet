@@ -4,6 +4,7 @@ pub module
 
 must not panic
 
+import ./core/camera
 import ./core/detector
 import ./core/settings
 import ./core/tuner
@@ -20,3 +21,10 @@ pub type Thresholds = tuner.Thresholds
 pub type Direction = detector.Direction
 pub type Evidence = detector.Evidence
 pub type Reading = detector.Reading
+
+pub type Fate = camera.Fate
+pub type Miss = camera.Miss
+pub type MissReason = camera.MissReason
+pub type Picture = camera.Picture
+pub type Shot = camera.Shot
+pub type Trigger = camera.Trigger

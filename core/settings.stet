@@ -43,4 +43,14 @@ pub data Settings {
   // electrical spike, and anything slower is two separate things.
   min_gap: Span = 50ms,
   max_gap: Span = 3s,
+
+  // How long an animal stays in the frame once it's confirmed, as a number of its own gaps, so that
+  // a running one gets less time than a walking one. A later picture would only show its tail.
+  gaps_in_frame: u8 = 2,
+
+  // How long the camera stays on after it was last needed, in case another animal follows.
+  linger: Span = 2s,
+
+  // How long an exposure or a write may take before the camera's power is cut.
+  picture_timeout: Span = 5s,
 } where min_gap <= max_gap

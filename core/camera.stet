@@ -1,0 +1,138 @@
+// Takes the camera through its stages: power and charge on a hint, the shutter on confirmation, and
+// then the write. It only decides, and leaves the hardware to the driver.
+import ../board { Status }
+import ./detector { Evidence }
+import ./settings { Settings }
+
+pub data Shot { at: Duration, has_flash: Bool, evidence: Evidence }
+
+// `too_late` means that everything was ready, but only once the animal had left.
+pub type MissReason = camera_not_ready | flash_not_ready | too_late
+pub data Miss { at: Duration, reason: MissReason, evidence: Evidence }
+
+// What came of a confirmed animal.
+pub type Trigger = shot(Shot) | miss(Miss)
+
+// What came of a shot.
+pub type Fate = saved | camera_stuck | card_failed | card_stuck
+pub data Picture { shot: Shot, fate: Fate }
+
+pub type Work = idle | exposing(Shot) | writing(Shot, Duration)
+
+pub type Camera {
+  pub readonly is_powered: Bool = false,
+  pub readonly last_needed: Duration = 0s,
+  pub readonly waiting: Evidence? = none,  // A confirmed animal that the camera isn't ready for.
+  pub readonly work: Work = :idle,
+}
+
+// What the camera has to go on at one wake.
+pub data Situation { now: Duration, status: Status, is_hinted: Bool, needs_flash: Bool }
+
+pub data Orders {
+  should_charge: Bool,
+  trigger: Trigger?,  // If it's a shot, the shutter has to fire now.
+  write: Shot?,
+  finished: Picture?,
+}
+
+pub fn Camera.new() -> Camera { Camera {} }
+
+pub fn Camera.is_occupied(self) -> Bool { @waiting is not none or @work is not :idle }
+
+pub fn Camera.is_flashing(self) -> Bool { @work is :exposing(shot) and shot.has_flash }
+
+// Hands over a confirmed animal, for `advance` to photograph or give up on.
+pub fn Camera.confirm(edit self, evidence: Evidence) {
+  // One that was already waiting would be dropped without a word.
+  proved require @waiting is none
+
+  @waiting = evidence
+}
+
+pub fn Camera.advance(edit self, situation: Situation, settings: Settings) -> Orders {
+  now = situation.now
+  status = situation.status
+  is_needed = situation.is_hinted or @is_occupied()
+  if is_needed { @last_needed = now }
+
+  (write, finished) = @move_picture_on(now, status, settings.picture_timeout)
+  is_stuck = finished is some(picture) and picture.fate is :camera_stuck | :card_stuck
+
+  // Cutting the power is the only way to reset a camera or a card that hangs.
+  if is_stuck { @is_powered = false }
+  trigger = @settle_waiting(situation, settings)
+  is_lingering = @is_powered and now - @last_needed < settings.linger
+  @is_powered = not is_stuck and (is_needed or is_lingering)
+
+  // The charger's surge could brown the card out, so it waits from the shutter to the write's end.
+  is_card_safe = @work is :idle and status.card is not :busy
+  wants_charge = @is_powered and situation.needs_flash and not status.is_flash_charged
+  Orders { should_charge: wants_charge and is_card_safe, trigger, write, finished }
+}
+
+// Returns the shot whose write has to start now, and the picture that's now finished with.
+fn Camera.move_picture_on(
+  edit self,
+  now: Duration,
+  status: Status,
+  timeout: Duration,
+) -> (Shot?, Picture?) {
+  match @work {
+    :idle => (none, none)
+    :exposing(shot) => {
+      if status.camera is :has_picture and status.card is not :busy {
+        @work = :writing(shot, now)
+        return (shot, none)
+      }
+
+      if now - shot.at <= timeout { return (none, none) }
+      @work = :idle
+      (none, Picture { shot, fate: if status.card is :busy { :card_stuck } else { :camera_stuck } })
+    }
+    :writing(shot, since) => {
+      fate: Fate = match status.card {
+        :idle => :saved
+        :failed => :card_failed
+        :busy if now - since > timeout => :card_stuck
+        :busy => return (none, none)
+      }
+
+      @work = :idle
+      (none, Picture { shot, fate })
+    }
+  }
+}
+
+// Shoots the waiting animal if it can, or gives up if it has left. Returns none if it still waits.
+fn Camera.settle_waiting(edit self, situation: Situation, settings: Settings) -> Trigger? {
+  evidence = try @waiting
+  now = situation.now
+  obstacle = @obstacle(situation)
+  if now > last_moment_in_frame(evidence, settings) {
+    @waiting = none
+    return :miss(Miss { at: now, reason: obstacle else :too_late, evidence })
+  }
+
+  if obstacle is not none { return none }
+  shot = Shot { at: now, has_flash: situation.needs_flash, evidence }
+  @waiting = none
+  @work = :exposing(shot)
+  :shot(shot)
+}
+
+fn Camera.obstacle(self, situation: Situation) -> MissReason? {
+  if not @is_powered or @work is not :idle or situation.status.camera is not :ready {
+    return :camera_not_ready
+  }
+
+  if situation.needs_flash and not situation.status.is_flash_charged {
+    :flash_not_ready
+  } else {
+    none
+  }
+}
+
+fn last_moment_in_frame(evidence: Evidence, settings: Settings) -> Duration {
+  evidence.second.at + (evidence.second.at - evidence.first.at) * settings.gaps_in_frame
+}
