@@ -14,3 +14,6 @@ pub data Status {
   card: CardState,
   is_flash_charged: Bool,
 }
+
+// The motor moves the infrared filter in front of the lens for the day, and away for the night.
+pub type Motor = off | to_day | to_night

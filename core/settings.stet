@@ -53,4 +53,11 @@ pub data Settings {
 
   // How long an exposure or a write may take before the camera's power is cut.
   picture_timeout: Span = 5s,
-} where min_gap <= max_gap
+
+  // Night begins below `dusk_lux`, and lasts until the light is above `dawn_lux`.
+  dusk_lux: u32 = 10,
+  dawn_lux: u32 = 30,
+
+  // How long the motor has to run to move the infrared filter.
+  filter_travel: Span = 200ms,
+} where min_gap <= max_gap and dusk_lux <= dawn_lux

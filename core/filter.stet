@@ -1,0 +1,32 @@
+// Moves the infrared filter at dusk and dawn. The motor blinds the sensor, so that's done between
+// animals and not on a hint, when it would hide the second pulse.
+import ../board { Motor }
+import ./settings { Settings }
+
+type Position = unknown | day | night
+
+pub type Filter {
+  is_dark: Bool = false,
+  position: Position = :unknown,  // Where it is, or is on its way to.
+  pub readonly motor: Motor = :off,
+  started_at: Duration = 0s,
+}
+
+pub fn Filter.new() -> Filter { Filter {} }
+
+pub fn Filter.is_set_for_night(self) -> Bool { @position is :night }
+
+pub fn Filter.see_light(edit self, lux: u32, settings: Settings) {
+  @is_dark = if @is_dark { lux <= settings.dawn_lux } else { lux < settings.dusk_lux }
+}
+
+pub fn Filter.advance(edit self, now: Duration, may_start: Bool, settings: Settings) {
+  wanted: Position = if @is_dark { :night } else { :day }
+  if @motor is not :off {
+    if now - @started_at >= settings.filter_travel { @motor = :off }
+  } else if may_start and @position != wanted {
+    @position = wanted
+    @motor = if @is_dark { :to_night } else { :to_day }
+    @started_at = now
+  }
+}

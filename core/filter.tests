@@ -1,0 +1,35 @@
+// Shows the filter each light level in turn, and returns what the motor does for each.
+fn moves(levels: [u32]) -> List<Motor> {
+  var filter = Filter(), motors = List<Motor>()
+  for index, lux in levels {
+    filter.see_light(lux, Settings {})
+    filter.advance(10s * index, true, Settings {})
+    motors.push(filter.motor)
+    filter.advance(10s * index + 1s, true, Settings {})
+  }
+
+  motors
+}
+
+test "the filter is moved at the start, since it could be anywhere" {
+  expect moves([500, 500]) == [:to_day, :off]
+  expect moves([0, 0]) == [:to_night, :off]
+}
+
+test "flickering twilight doesn't move it back and forth" {
+  expect moves([500, 10, 9, 30, 9, 31, 10]) == [:to_day, :off, :to_night, :off, :off, :to_day, :off]
+}
+
+test "it waits for leave to start, and then runs for the whole of its travel" {
+  var filter = Filter()
+  filter.see_light(0, Settings {})
+  filter.advance(1s, false, Settings {})
+  expect filter.motor == :off and not filter.is_set_for_night()
+
+  filter.advance(2s, true, Settings {})
+  filter.advance(2199ms, false, Settings {})
+  expect filter.motor == :to_night
+
+  filter.advance(2200ms, false, Settings {})
+  expect filter.motor == :off and filter.is_set_for_night()
+}
