@@ -60,4 +60,7 @@ pub data Settings {
 
   // How long the motor has to run to move the infrared filter.
   filter_travel: Span = 200ms,
+
+  // How long the sensor goes on ringing after a flash, or after the motor has stopped.
+  settle: Span = 800ms,
 } where min_gap <= max_gap and dusk_lux <= dawn_lux

@@ -1,0 +1,106 @@
+import ./board { Climate }
+
+// A board whose readings are set by hand. Every sleep runs to its limit.
+shared type Bench {
+  status: Status = Status { signal: 0, camera: :ready, card: :idle, is_flash_charged: true },
+  climate: Climate = Climate { air: 100, lux: 0 },
+  elapsed: Span = 0s,
+}
+
+Bench is Board {
+  fn lap(edit self) -> Span { replace(edit @elapsed, 0s) }
+  fn sleep(edit self, limit: Span, _threshold: Level?) { @elapsed += limit }
+  fn read(self) -> Status { @status }
+  fn read_climate(self) -> Climate { @climate }
+  fn set_pins(self, _pins: Pins) {}
+  fn fire_shutter(edit self, _has_flash: Bool) { @status.camera = :has_picture }
+  fn start_write(edit self, _shot: Shot) { @status.camera = :ready }
+}
+
+with Board = Bench {}
+
+// Holds the signal for at least this long, and returns the triggers.
+fn Driver.hold(edit self, signal: i16, time: Duration) -> List<Trigger> {
+  Board.status.signal = signal
+  end = @now + time
+  var triggers = List<Trigger>()
+  while @now < end {
+    if @step().trigger is some(trigger) { triggers.push(trigger) }
+  }
+
+  triggers
+}
+
+fn Driver.swing(edit self) -> List<Trigger> {
+  @hold(900, 1ms) + @hold(900, 100ms) + @hold(-900, 1ms)
+}
+
+fn settled() -> Driver {
+  var driver = Driver()
+  _ = driver.hold(0, 3s)
+  driver
+}
+
+test "an animal at night is hinted, shot with the flash, and written with its evidence" {
+  var driver = settled()
+  expect driver.pins == Pins {}
+
+  Board.status.is_flash_charged = false
+  expect driver.hold(90, 1ms) == []
+  expect driver.pins == Pins { is_camera_on: true, is_charger_on: true }
+
+  Board.status.is_flash_charged = true
+  [:shot(shot)] = driver.swing() else panic("there was no shot")
+  expect shot.has_flash and shot.evidence.direction == :left_to_right
+  expect driver.step() == Report { trigger: none, picture: none }
+  expect Board.start_write.calls.map(call => call.args.shot) == [shot]
+  expect driver.step().picture == Picture { shot, fate: :saved }
+
+  _ = driver.hold(0, 3s)
+  expect driver.pins == Pins {}
+}
+
+test "an idle driver sleeps a second at a time, with the comparator at the hint threshold" {
+  var driver = settled()
+  before = Board.sleep.calls.size
+  _ = driver.hold(0, 60s)
+  sleeps = Board.sleep.calls[before..].map(call => (call.args.limit, call.args.threshold))
+  expect sleeps == List.filled(60, (1s, some(80)))
+}
+
+test "the flash's ringing makes no picture, and doesn't raise the thresholds" {
+  var driver = settled()
+  expect driver.swing().size == 1
+
+  // A lull in it would be long enough for the detector alone to start again.
+  expect driver.hold(0, 600ms) + driver.swing() + driver.hold(0, 600ms) == []
+  expect driver.thresholds() == Thresholds { hint: 80, confirm: 160 }
+  expect driver.swing().size == 1
+}
+
+test "the motor waits for an animal's picture, and its own noise makes none" {
+  var driver = settled()
+  _ = driver.hold(0, 5s)
+  Board.climate.lux = 500
+  _ = driver.hold(900, 2500ms)
+  expect driver.now > 10.1s and driver.pins.motor == :off
+  expect driver.hold(-900, 1ms) is [:shot(Shot { has_flash: true, .. })]
+
+  _ = driver.hold(0, 20ms)
+  expect driver.pins.motor == :to_day
+  expect driver.swing() + driver.hold(0, 700ms) + driver.swing() + driver.hold(0, 1s) == []
+  expect driver.swing() is [:shot(Shot { has_flash: false, .. })]
+}
+
+test "the thresholds follow the air and the background" {
+  var driver = settled()
+  Board.climate.air = 200
+  _ = driver.hold(0, 10s)
+  expect driver.thresholds() == Thresholds { hint: 40, confirm: 80 }
+
+  _ = driver.hold(60, 1ms) + driver.hold(0, 1ms)
+  expect driver.thresholds() == Thresholds { hint: 91, confirm: 136 }
+
+  _ = driver.hold(0, 10m)
+  expect driver.thresholds() == Thresholds { hint: 40, confirm: 80 }
+}
