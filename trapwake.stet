@@ -7,6 +7,7 @@ must not panic
 import ./board { Board, Pins, Status }
 import ./core/camera { Camera, Situation }
 import ./core/detector { Detector }
+import ./core/energy
 import ./core/filter { Filter }
 import ./core/settings
 import ./core/tuner { Background }
@@ -24,6 +25,10 @@ pub type Thresholds = tuner.Thresholds
 pub type Direction = detector.Direction
 pub type Evidence = detector.Evidence
 pub type Reading = detector.Reading
+
+pub type Account = energy.Account
+pub type Draw = energy.Draw
+pub type Load = energy.Load
 
 pub type Fate = camera.Fate
 pub type Miss = camera.Miss
@@ -48,7 +53,7 @@ pub data Report { trigger: Trigger?, picture: Picture? }
 // It's unique because it stands for the board. A copy wouldn't know about the other's flashes.
 pub unique type Driver {
   pub readonly settings: Settings,
-  pub readonly now: Span = 0s,  // The time of the last wake.
+  pub readonly account: Account = Account {},  // It's up to date as of the last wake.
 
   // The last wake at which the flash or the motor may have been on. A driver starts out disturbed,
   // in case the processor was reset just after a flash.
@@ -66,6 +71,9 @@ pub unique type Driver {
 
 pub fn Driver.new(settings: Settings = Settings {}) -> Driver { Driver { settings } }
 
+// The time of the last wake, counted from when the driver was made.
+pub fn Driver.now(self) -> Span { @account.elapsed }
+
 pub fn Driver.thresholds(self) -> Thresholds {
   tuner.thresholds(@settings, @air, @background.strength())
 }
@@ -73,19 +81,20 @@ pub fn Driver.thresholds(self) -> Thresholds {
 // Sleeps until there may be something to do, and does it. Call it again as soon as it returns.
 pub fn Driver.step(edit self) -> Report uses board.Board {
   @sleep()
-  if @is_disturbing() { @disturbed_at = @now }
+  now = @now()
+  if @is_disturbing() { @disturbed_at = now }
   @check_climate()
 
   status = Board.read()
-  @listen(Reading { at: @now, signal: status.signal })
+  @listen(Reading { at: now, signal: status.signal })
 
   is_hinted = @detector is :following(_)
   needs_flash = @filter.is_set_for_night()
-  orders = @camera.advance(Situation { now: @now, status, is_hinted, needs_flash }, @settings)
-  @filter.advance(@now, not is_hinted and not @camera.is_occupied(), @settings)
+  orders = @camera.advance(Situation { now, status, is_hinted, needs_flash }, @settings)
+  @filter.advance(now, not is_hinted and not @camera.is_occupied(), @settings)
   if @is_disturbing() {
-    @disturbed_at = @now
-    @detector = detector.restless_from(@now)
+    @disturbed_at = now
+    @detector = detector.restless_from(now)
   }
 
   // The pins go first, so that the charger has stopped before a write starts.
@@ -106,8 +115,10 @@ fn Driver.is_disturbing(self) -> Bool { @filter.motor is not :off or @camera.is_
 fn Driver.sleep(edit self) {
   // Unless the signal is quiet, it may well be over the threshold, and there'd be no sleep at all.
   threshold: Level? = if @detector is :quiet { @thresholds().hint } else { none }
+  awake = Board.lap()
   Board.sleep(@sleep_limit(), threshold)
-  @now += Board.lap()
+  asleep = Board.lap()
+  energy.record(edit @account, awake, asleep, @pins, @camera.work is :writing(_, _))
 }
 
 fn Driver.sleep_limit(self) -> Span {
@@ -118,12 +129,12 @@ fn Driver.sleep_limit(self) -> Span {
 
 fn Driver.check_climate(edit self) {
   // The flash would pass for daylight.
-  if @now < @next_climate or @camera.is_flashing() { return }
+  if @now() < @next_climate or @camera.is_flashing() { return }
 
   climate = Board.read_climate()
   @air = climate.air
   @filter.see_light(climate.lux, @settings)
-  @next_climate = @now + climate_interval
+  @next_climate = @now() + climate_interval
 }
 
 fn Driver.listen(edit self, reading: Reading) {

@@ -22,9 +22,9 @@ with Board = Bench {}
 // Holds the signal for at least this long, and returns the triggers.
 fn Driver.hold(edit self, signal: i16, time: Duration) -> List<Trigger> {
   Board.status.signal = signal
-  end = @now + time
+  end = @now() + time
   var triggers = List<Trigger>()
-  while @now < end {
+  while @now() < end {
     if @step().trigger is some(trigger) { triggers.push(trigger) }
   }
 
@@ -83,7 +83,7 @@ test "the motor waits for an animal's picture, and its own noise makes none" {
   _ = driver.hold(0, 5s)
   Board.climate.lux = 500
   _ = driver.hold(900, 2500ms)
-  expect driver.now > 10.1s and driver.pins.motor == :off
+  expect driver.now() > 10.1s and driver.pins.motor == :off
   expect driver.hold(-900, 1ms) is [:shot(Shot { has_flash: true, .. })]
 
   _ = driver.hold(0, 20ms)
@@ -103,4 +103,13 @@ test "the thresholds follow the air and the background" {
 
   _ = driver.hold(0, 10m)
   expect driver.thresholds() == Thresholds { hint: 40, confirm: 80 }
+}
+
+test "the account has the time between sleeps as the processor's" {
+  var driver = settled()
+  before = driver.account
+  Board.elapsed = 7ms
+  _ = driver.step()
+  expect driver.account == Account { ..before, elapsed: before.elapsed + 1007ms, processor: 7ms }
+  expect driver.account.motor == 200ms
 }
