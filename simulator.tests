@@ -1,0 +1,88 @@
+import sim
+import tasks
+import ./scene { Weather }
+import ./trapwake { Evidence, Reading, Thresholds }
+
+const camera_on = Pins { is_camera_on: true }
+const charging = Pins { is_camera_on: true, is_charger_on: true }
+
+const any_shot = Shot {
+  at: 0s,
+  has_flash: true,
+  evidence: Evidence {
+    hinted_at: 0s,
+    first: Reading { at: 0s, signal: 1 },
+    second: Reading { at: 1s, signal: -1 },
+    thresholds: Thresholds { hint: 1, confirm: 1 },
+    air: 0,
+    direction: :unknown,
+  },
+}
+
+fn at_night() -> Simulator {
+  Simulator(Scene([Weather { celsius: 10.0, lux: 0.0 }], [Visit { at: 60s }]))
+}
+
+with Board = at_night()
+
+fn after(time: Span) -> Status {
+  Board.sleep(time, none)
+  Board.read()
+}
+
+fn take_a_picture() {
+  Board.set_pins(charging)
+  _ = after(1s)
+  Board.set_pins(camera_on)
+  Board.fire_shutter(true)
+  _ = after(40ms)
+}
+
+test "the comparator ends a sleep when an animal comes" {
+  Board.sleep(1h, 100)
+  expect Board.lap() == 60.04s
+}
+
+test "the camera and the flash are slow, and the flash leaks" {
+  Board.set_pins(charging)
+  expect after(590ms) is Status { camera: :busy, is_flash_charged: false, .. }
+  expect after(10ms) is Status { camera: :ready, is_flash_charged: false, .. }
+  expect after(300ms).is_flash_charged
+
+  Board.set_pins(Pins {})
+  expect after(59s).is_flash_charged
+  expect not after(2s).is_flash_charged
+}
+
+test "the flash rings the sensor, and the picture takes a while to write" {
+  take_a_picture()
+  Board.start_write(any_shot)
+  expect after(35ms) is Status { card: :busy, signal: 1400..=1600, .. }
+  expect after(550ms) is Status { card: :idle, signal: -1600..=-1400, .. }
+  expect Board.photos == [Photo { shot: any_shot, subject: none }]
+}
+
+type Misuse = early_shutter | charge_during_write | write_during_charge
+
+fn commit(misuse: Misuse) {
+  take_a_picture()
+  match misuse {
+    :early_shutter => Board.fire_shutter(false)
+    :charge_during_write => {
+      Board.start_write(any_shot)
+      Board.set_pins(charging)
+    }
+    :write_during_charge => {
+      Board.set_pins(charging)
+      Board.start_write(any_shot)
+    }
+  }
+}
+
+test "a driver that breaks a rule of the hardware is caught" {
+  sim.allow_panics(1)
+  misuse = each(Misuse.all)
+  expect tasks.isolated(() => with Board = at_night() { commit(misuse) }) fails tasks.StopReport {
+    ..,
+  }
+}
