@@ -175,9 +175,10 @@ fn Simulator.pass(edit self, time: Span) {
     :off | :ready | :holding => {}
     :starting => if lasted >= @hardware.camera_start and @fault != :camera_dead { @begin(:ready) }
     :exposing => if lasted >= @hardware.exposure and @fault != :exposure_hangs { @begin(:holding) }
+    :writing if lasted < @hardware.write or @fault == :card_hangs => @meter.card += time
     :writing => {
-      @meter.card += time
-      if lasted >= @hardware.write and @fault != :card_hangs { @finish_write() }
+      @meter.card += max(@hardware.write - (lasted - time), 0s)
+      @finish_write()
     }
   }
 }

@@ -147,7 +147,8 @@ fn Driver.listen(edit self, reading: Reading) {
 
   match @detector.observe(reading, @thresholds(), @air, @settings) {
     :animal(evidence) => @camera.confirm(evidence)
-    :background(strength) => @background.learn(strength)
+    // More than the upper bound can't raise the thresholds, and would only take longer to fade.
+    :background(strength) => @background.learn(min(strength, @settings.bounds.highest))
     :nothing => if @detector is :quiet and reading.at >= @next_survey {
       @background.survey(reading.strength())
       @next_survey = reading.at + survey_interval

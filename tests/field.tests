@@ -1,0 +1,153 @@
+// The whole driver on the simulated board, which panics if a rule of the hardware is broken.
+import trapwake { Account, Bounds, Driver, Fate, Load, MissReason, Settings, Trigger }
+import trapwake/board { Board, Pins }
+import trapwake/scene { Glint, Scene, Visit, Weather }
+import trapwake/simulator { Fault, Hardware, Simulator }
+
+const day = Weather { celsius: 15.0, lux: 20_000.0 }
+const night = Weather { celsius: 8.0, lux: 0.0 }
+
+// A trap, and all that it has reported.
+type Trial {
+  driver: Driver,
+  board: Simulator,
+  triggers: List<Trigger> = [],
+  fates: List<Fate> = [],
+}
+
+fn Trial.new(
+  take scene: Scene,
+  settings: Settings = Settings {},
+  hardware: Hardware = Hardware {},
+) -> Trial {
+  Trial { driver: Driver(settings), board: Simulator(scene, hardware) }
+}
+
+fn Trial.run_until(edit self, end: Duration) {
+  with Board = edit @board {
+    while @driver.now() < end {
+      report = @driver.step()
+      if report.trigger is some(trigger) { @triggers.push(trigger) }
+      if report.picture is some(picture) { @fates.push(picture.fate) }
+    }
+  }
+}
+
+fn Trial.subjects(self) -> List<Text> {
+  @board.photos.map(photo => photo.subject?.name else "nothing")
+}
+
+fn Trial.misses(self) -> List<MissReason> {
+  @triggers.filter_map(trigger => if trigger is :miss(miss) { miss.reason } else { none })
+}
+
+test "an animal gets one picture, with its direction, at any pace and in any light" {
+  weather = each(day, night, Weather { ..day, celsius: 38.0 })
+  visit = Visit { at: 20s, crossing: each(1s, 2s, 8s), is_from_left: each(true, false) }
+  var trial = Trial(Scene([weather], [visit]))
+  trial.run_until(45s)
+  expect trial.subjects() == ["fox"] and trial.fates == [:saved]
+
+  shot = trial.board.photos[0].shot
+  expect trial.triggers == [:shot(shot)]
+  expect shot.has_flash == (weather == night)
+  expect shot.evidence.direction == if visit.is_from_left { :left_to_right } else { :right_to_left }
+}
+
+test "an animal that outruns the camera is a miss, and the one behind it finds the camera ready" {
+  hares = [Visit { at: 20s, crossing: 300ms }, Visit { at: 21.5s, crossing: 300ms, name: "second" }]
+  var trial = Trial(Scene([day], hares))
+  trial.run_until(30s)
+  expect trial.misses() == [:camera_not_ready] and trial.subjects() == ["second"]
+}
+
+test "a faint animal on a warm day is caught, though that signal would be ignored in a frost" {
+  var warm = Trial(Scene([Weather { ..day, celsius: 27.0 }], [Visit { at: 20s, size: 20.0 }]))
+  var frosty = Trial(Scene([Weather { ..day, celsius: 0.0 }], [Visit { at: 20s, size: 2.0 }]))
+  warm.run_until(30s)
+  frosty.run_until(30s)
+  expect warm.subjects() == ["fox"] and frosty.board.meter.camera == 0s
+}
+
+test "a rising wind makes no pictures, and a deer is still caught in it" {
+  seed = each(u64(1), 2, 3)
+  weather = [Weather { ..day, at: 10s }, Weather { ..day, at: 2m, grass: 300.0 }]
+  var trial = Trial(Scene(weather, [Visit { at: 8m, name: "deer", size: 90.0 }], seed: seed))
+  trial.run_until(10m)
+  expect trial.subjects() == ["deer"]
+}
+
+test "the same wind fills the card if the thresholds can't move" {
+  weather = [Weather { ..day, at: 10s }, Weather { ..day, at: 2m, grass: 300.0 }]
+  var trial = Trial(Scene(weather, seed: 1), Settings { bounds: Bounds(120, 120) })
+  trial.run_until(10m)
+  expect trial.subjects().count(name => name == "nothing") > 30
+}
+
+test "a glint of sun starts the camera, but makes no picture" {
+  var trial = Trial(Scene([day], glints: [Glint { at: 20s }, Glint { at: 40s, counts: -2000.0 }]))
+  trial.run_until(60s)
+  expect trial.triggers == [] and trial.board.meter.camera > 0s
+}
+
+test "a ringing sensor makes no pictures, unless the settling time is set too short for it" {
+  weather = [Weather { ..day, at: 20s }, Weather { ..night, at: 25s }]
+  scene = Scene(weather, [Visit { at: 45s }])
+  hardware = Hardware { ringing: 2s, camera_start: 50ms, flash_charge: 50ms }
+  var trial = Trial(scene, Settings { settle: 2s }, hardware)
+  var hasty = Trial(scene, Settings { settle: 0s }, hardware)
+  trial.run_until(70s)
+  hasty.run_until(70s)
+  expect trial.subjects() == ["fox"] and trial.triggers.size == 1
+  expect hasty.subjects().has("nothing")
+}
+
+test "an animal that comes during a slow write waits for it, and so does the charger" {
+  visits = [Visit { at: 20s }, Visit { at: 23s, name: "cub", crossing: 4s }]
+  var trial = Trial(Scene([night], visits), hardware: Hardware { write: 4s })
+  trial.run_until(40s)
+  expect trial.subjects() == ["fox", "cub"]
+}
+
+table symptoms(fault: Fault) -> (List<MissReason>, List<Fate>) {
+  :camera_dead    => ([:camera_not_ready], [])
+  :exposure_hangs => ([], [:camera_stuck])
+  :charger_dead   => ([:flash_not_ready], [])
+  :card_fails     => ([], [:card_failed])
+  :card_hangs     => ([], [:card_stuck])
+  :sensor_stuck   => ([], [])
+}
+
+test "a fault is reported, leaves nothing on, and is got over once it clears" {
+  fault = each(Fault.all)
+  var trial = Trial(Scene([night], [Visit { at: 20s }, Visit { at: 10m, name: "badger" }]))
+  trial.run_until(10s)
+  trial.board.fault = fault
+  trial.run_until(2m)
+  expect (trial.misses(), trial.fates) == symptoms(fault)
+  expect trial.board.pins == Pins {} and trial.board.meter.camera < 10s
+  expect trial.board.meter.processor * 100 < trial.board.meter.elapsed
+
+  trial.board.fault = none
+  trial.run_until(10m + 10s)
+  expect trial.subjects() == ["badger"]
+}
+
+test "the account agrees with the board's own meter, and the processor sleeps" {
+  weather = [Weather { ..day, at: 5m }, Weather { ..night, at: 6m }]
+  var trial = Trial(Scene(weather, [Visit { at: 2m }, Visit { at: 8m }]))
+  trial.run_until(10m)
+
+  // The driver hasn't yet counted the wake that it's in. And it only sees that a write has ended at
+  // its next wake, which for each of these two is 4 ms later.
+  meter = trial.board.meter
+  expect trial.driver.account == Account {
+    ..meter,
+    elapsed: meter.elapsed - 100us,
+    processor: meter.processor - 100us,
+    card: meter.card + 8ms,
+  }
+
+  expect Load.all.all(load => meter.time_on(load) > 0s)
+  expect meter.processor * 2000 < meter.elapsed
+}
