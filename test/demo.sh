@@ -1,0 +1,12 @@
+#!/bin/sh
+# Runs the built demo for a whole day, and checks how it ends.
+set -e
+stet build demo/main.stet -o tmp/demo-under-test
+output=$(tmp/demo-under-test)
+echo "$output"
+echo "$output" | grep -q '^The processor slept 99\.9[0-9]*% of the time\.$'
+echo "$output" | grep -q '^Tuned thresholds: 12 of 12 animals, 0 empty pictures, '
+
+status=0
+tmp/demo-under-test 0 || status=$?
+test "$status" = 2
