@@ -21,7 +21,7 @@ pub type Work = idle | exposing(Shot) | writing(Shot, Duration)
 
 pub type Camera {
   pub readonly is_powered: Bool = false,
-  pub readonly last_needed: Duration = 0s,
+  pub readonly last_occupied: Duration? = none,
   pub readonly waiting: Evidence? = none,  // A confirmed animal that the camera isn't ready for.
   pub readonly work: Work = :idle,
 }
@@ -54,7 +54,9 @@ pub fn Camera.advance(edit self, situation: Situation, settings: Settings) -> Or
   now = situation.now
   status = situation.status
   is_needed = situation.is_hinted or @is_occupied()
-  if is_needed { @last_needed = now }
+
+  // Most hints are grass, so only a confirmed animal makes the camera linger.
+  if @is_occupied() { @last_occupied = now }
 
   (write, finished) = @move_picture_on(now, status, settings.picture_timeout)
   is_stuck = finished is some(picture) and picture.fate is :camera_stuck | :card_stuck
@@ -62,7 +64,7 @@ pub fn Camera.advance(edit self, situation: Situation, settings: Settings) -> Or
   // Cutting the power is the only way to reset a camera or a card that hangs.
   if is_stuck { @is_powered = false }
   trigger = @settle_waiting(situation, settings)
-  is_lingering = @is_powered and now - @last_needed < settings.linger
+  is_lingering = @is_powered and @last_occupied is some(at) and now - at < settings.linger
   @is_powered = not is_stuck and (is_needed or is_lingering)
 
   // The charger's surge could brown the card out, so it waits from the shutter to the write's end.

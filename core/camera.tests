@@ -48,10 +48,20 @@ test "a hint starts the camera, and the charger if it's dark, but not the shutte
   orders = camera.wake(1s, :busy, is_hinted: true, needs_flash: is_dark)
   expect camera.is_powered and orders.should_charge == is_dark
 
-  charged = camera.wake(2999ms, :ready, is_flash_charged: true, needs_flash: is_dark)
+  charged = camera.wake(2s, :ready, is_flash_charged: true, is_hinted: true, needs_flash: is_dark)
   expect camera.is_powered and not charged.should_charge and charged.trigger is none
 
-  expect not camera.wake(3s, :ready, needs_flash: is_dark).should_charge and not camera.is_powered
+  // The hint came to nothing.
+  expect not camera.wake(2010ms, :ready, needs_flash: is_dark).should_charge
+    and not camera.is_powered
+}
+
+test "after an animal, the camera lingers and the flash recharges" {
+  var camera = exposing()
+  _ = camera.wake(1.1s, :has_picture)
+  _ = camera.wake(1.5s, :ready)
+  expect camera.wake(3499ms, :ready).should_charge and camera.is_powered
+  expect not camera.wake(3.5s, :ready).should_charge and not camera.is_powered
 }
 
 test "the shutter waits for the camera, and then for the flash" {

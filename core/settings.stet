@@ -48,7 +48,7 @@ pub data Settings {
   // a running one gets less time than a walking one. A later picture would only show its tail.
   gaps_in_frame: u8 = 2,
 
-  // How long the camera stays on after it was last needed, in case another animal follows.
+  // How long the camera stays on after it has dealt with an animal, in case another follows.
   linger: Span = 2s,
 
   // How long an exposure or a write may take before the camera's power is cut.
