@@ -2,11 +2,11 @@
 
 pub module
 
-must not panic
+must only panic explicitly
 
 import ./board { Board, Pins, Status }
 import ./core/camera { Camera, Situation }
-import ./core/detector { Detector }
+import ./core/detector { Detector, is_confirmation }
 import ./core/energy
 import ./core/filter { Filter }
 import ./core/settings
@@ -67,7 +67,29 @@ pub unique type Driver {
   pins: Pins = Pins {},
   next_survey: Duration = 0s,
   next_climate: Duration = 0s,
+
+  // Every reading so far. It's only for the proofs, and takes no memory.
+  heard: ProofOnly<List<Reading>> = proof_only([]),
 }
+  claim @disturbed_at <= @account.elapsed and @pins.motor == @filter.motor
+
+  // While the trap is making noise, there's no animal in hand.
+  claim if is_disturbing(@filter, @camera) {
+    @disturbed_at == @account.elapsed and @detector is not :following(_) and @camera.waiting is none
+  }
+
+  claim if @detector is :following(pulse) {
+    @camera.waiting is none
+      and @heard.has(pulse.peak)
+      and pulse.peak.at - @disturbed_at > @settings.settle
+  }
+
+  claim if @camera.waiting is some(evidence) {
+    is_confirmation(evidence, @settings)
+      and @heard.has(evidence.first)
+      and @heard.has(evidence.second)
+      and evidence.first.at - @disturbed_at > @settings.settle
+  }
 
 pub fn Driver.new(settings: Settings = Settings {}) -> Driver { Driver { settings } }
 
@@ -75,24 +97,80 @@ pub fn Driver.new(settings: Settings = Settings {}) -> Driver { Driver { setting
 pub fn Driver.now(self) -> Span { @account.elapsed }
 
 pub fn Driver.thresholds(self) -> Thresholds {
+  claim @settings.bounds.lowest <= result.hint <= result.confirm <= @settings.bounds.highest
+
   tuner.thresholds(@settings, @air, @background.strength())
 }
 
 // Sleeps until there may be something to do, and does it. Call it again as soon as it returns.
 pub fn Driver.step(edit self) -> Report uses board.Board {
+  claim terminates
+  claim @settings == old @settings
+
+  // The shutter fires only for a reported shot, and only if the camera and any flash are ready.
+  claim Board.fire_shutter.calls.size == if result.trigger is some(:shot(_)) { 1 } else { 0 }
+  claim before Board.fire_shutter(has_flash) {
+    last Board.read returned status
+      and status.camera is :ready
+      and (status.is_flash_charged or not has_flash)
+  }
+
+  claim before Board.fire_shutter(_) {
+    last Board.set_pins(pins) returned _ and pins.is_camera_on and pins.motor is :off
+  }
+
+  // A shot has a confirmation, made of two readings that the board really gave.
+  claim last Board.read returned status
+    and @heard == old @heard + [Reading { at: @now(), signal: status.signal }]
+
+  claim if result.trigger is some(:shot(shot)) {
+    is_confirmation(shot.evidence, @settings)
+      and @heard.has(shot.evidence.first)
+      and @heard.has(shot.evidence.second)
+  }
+
+  // Every flash and every run of the motor is remembered, and a shot's pulses come after the sensor
+  // has settled from them.
+  claim @disturbed_at >= old @disturbed_at
+  claim every Board.fire_shutter(has_flash) returned _ { not has_flash or @disturbed_at == @now() }
+  claim every Board.set_pins(pins) returned _ { pins == @pins }
+  claim if @pins.motor is not :off or old @pins.motor is not :off { @disturbed_at == @now() }
+  claim if result.trigger is some(:shot(shot)) {
+    shot.evidence.first.at - old @disturbed_at > @settings.settle
+  }
+
+  // The charger is never on while the card is busy, and a write never starts while it's on.
+  claim Board.set_pins.calls.size == 1
+  claim before Board.set_pins(pins) {
+    not pins.is_charger_on
+      or (Board.start_write never called
+        and last Board.read returned status
+        and status.card is not :busy)
+  }
+
+  claim before Board.start_write(_) {
+    last Board.set_pins(pins) returned _ and not pins.is_charger_on
+  }
+
+  // The comparator is never set outside the owner's bounds.
+  claim before Board.sleep(_, threshold) {
+    if threshold is some(level) {
+      old @settings.bounds.lowest <= level <= old @settings.bounds.highest
+    }
+  }
+
   @sleep()
   now = @now()
-  if @is_disturbing() { @disturbed_at = now }
   @check_climate()
 
   status = Board.read()
-  @listen(Reading { at: now, signal: status.signal })
+  @listen(status.signal)
 
   is_hinted = @detector is :following(_)
   needs_flash = @filter.is_set_for_night()
   orders = @camera.advance(Situation { now, status, is_hinted, needs_flash }, @settings)
   @filter.advance(now, not is_hinted and not @camera.is_occupied(), @settings)
-  if @is_disturbing() {
+  if is_disturbing(@filter, @camera) {
     @disturbed_at = now
     @detector = detector.restless_from(now)
   }
@@ -110,7 +188,9 @@ pub fn Driver.step(edit self) -> Report uses board.Board {
   Report { trigger: orders.trigger, picture: orders.finished }
 }
 
-fn Driver.is_disturbing(self) -> Bool { @filter.motor is not :off or @camera.is_flashing() }
+fn is_disturbing(filter: Filter, camera: Camera) -> Bool {
+  filter.motor is not :off or camera.is_flashing()
+}
 
 fn Driver.sleep(edit self) {
   // Unless the signal is quiet, it may well be over the threshold, and there'd be no sleep at all.
@@ -119,6 +199,7 @@ fn Driver.sleep(edit self) {
   Board.sleep(@sleep_limit(), threshold)
   asleep = Board.lap()
   energy.record(edit @account, awake, asleep, @pins, @camera.work is :writing(_, _))
+  if is_disturbing(@filter, @camera) { @disturbed_at = @account.elapsed }
 }
 
 fn Driver.sleep_limit(self) -> Span {
@@ -137,7 +218,10 @@ fn Driver.check_climate(edit self) {
   @next_climate = @now() + climate_interval
 }
 
-fn Driver.listen(edit self, reading: Reading) {
+fn Driver.listen(edit self, signal: i16) {
+  reading = Reading { at: @now(), signal }
+  @heard = proof_only(@heard + [reading])
+
   // The trap's own noise is neither an animal nor background. And the camera takes one animal at a
   // time.
   if reading.at - @disturbed_at <= @settings.settle or @camera.waiting is not none {
