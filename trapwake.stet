@@ -152,6 +152,12 @@ pub fn Driver.step(edit self) -> Report uses board.Board {
     last Board.set_pins(pins) returned _ and not pins.is_charger_on
   }
 
+  // Every step sleeps. With nothing to do, that's for a whole second unless the comparator trips.
+  claim Board.sleep.calls.size == 1
+  claim before Board.sleep(limit, threshold) {
+    limit >= 10ms and if (old self).is_idle() { limit == 1s and threshold is not none }
+  }
+
   // The comparator is never set outside the owner's bounds.
   claim before Board.sleep(_, threshold) {
     if threshold is some(level) {
@@ -186,6 +192,10 @@ pub fn Driver.step(edit self) -> Report uses board.Board {
   if orders.trigger is some(:shot(shot)) { Board.fire_shutter(shot.has_flash) }
   if orders.write is some(shot) { Board.start_write(shot) }
   Report { trigger: orders.trigger, picture: orders.finished }
+}
+
+spec fn Driver.is_idle(self) -> Bool {
+  @detector is :quiet and @pins == Pins {} and not @camera.is_powered and not @camera.is_occupied()
 }
 
 fn is_disturbing(filter: Filter, camera: Camera) -> Bool {

@@ -36,6 +36,11 @@ pub data Orders {
   finished: Picture?,
 }
 
+spec fn has_left(evidence: Evidence, now: Duration, settings: Settings) -> Bool {
+  gap = evidence.second.at - evidence.first.at
+  now > evidence.second.at + gap * settings.gaps_in_frame
+}
+
 pub fn Camera.new() -> Camera { Camera {} }
 
 pub fn Camera.is_occupied(self) -> Bool { @waiting is not none or @work is not :idle }
@@ -51,6 +56,37 @@ pub fn Camera.confirm(edit self, evidence: Evidence) {
 }
 
 pub fn Camera.advance(edit self, situation: Situation, settings: Settings) -> Orders {
+  claim never allocates
+
+  // A confirmed animal waits until it's reported, as a shot or as a miss.
+  claim match result.trigger {
+    some(:shot(shot)) => old @waiting == shot.evidence and @waiting is none
+    some(:miss(miss)) => old @waiting == miss.evidence and @waiting is none
+    none => @waiting == old @waiting
+  }
+
+  // It's shot at the first chance, and is a miss exactly when it has left the frame.
+  claim if old @waiting is some(evidence) {
+    is_ready = old @is_powered
+      and old @work is :idle
+      and situation.status.camera is :ready
+      and (situation.status.is_flash_charged or not situation.needs_flash)
+
+    if has_left(evidence, situation.now, settings) {
+      result.trigger is some(:miss(_))
+    } else {
+      not result.trigger is some(:miss(_)) and (not is_ready or result.trigger is some(:shot(_)))
+    }
+  }
+
+  // A hint starts an idle camera, and at night its charger.
+  claim if situation.is_hinted and not (old self).is_occupied() {
+    status = situation.status
+    @is_powered
+      and result.should_charge
+        == (situation.needs_flash and not status.is_flash_charged and status.card is not :busy)
+  }
+
   now = situation.now
   status = situation.status
   is_needed = situation.is_hinted or @is_occupied()

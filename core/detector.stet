@@ -30,6 +30,21 @@ pub spec fn is_confirmation(evidence: Evidence, settings: Settings) -> Bool {
     and settings.bounds.lowest <= evidence.thresholds.hint <= needed <= settings.bounds.highest
 }
 
+spec fn completes_pair(
+  peak: Reading,
+  reading: Reading,
+  thresholds: Thresholds,
+  settings: Settings,
+) -> Bool {
+  first = Int(peak.signal)
+  second = Int(reading.signal)
+
+  (first > 0) != (second > 0)
+    and min(first.abs(), second.abs()) >= thresholds.confirm
+    and 3 * second.abs() >= first.abs()
+    and settings.min_gap <= reading.at - peak.at <= settings.max_gap
+}
+
 // After any strong pulse, the signal has to stay under the hint threshold for this long before the
 // next one counts. Waving grass doesn't, so it can't make one pair after another.
 const calm_time = 500ms
@@ -59,6 +74,19 @@ pub fn Detector.observe(
   air: Temperature,
   settings: Settings,
 ) -> Finding {
+  claim never allocates
+
+  // A quiet detector takes every hint, and nothing less.
+  claim if old self is :quiet {
+    (self is :following(_)) == (Int(reading.signal).abs() >= thresholds.hint)
+  }
+
+  // A pair of matching pulses is never passed over.
+  claim if old self is :following(pulse)
+      and completes_pair(pulse.peak, reading, thresholds, settings) {
+    result is :animal(evidence) and evidence.first == pulse.peak and evidence.second == reading
+  }
+
   (next, finding) = match self {
     :quiet => (listen(reading, thresholds), Finding.nothing)
     :following(pulse) => follow(pulse, reading, thresholds, air, settings)
