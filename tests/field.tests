@@ -118,7 +118,7 @@ table symptoms(fault: Fault) -> (List<MissReason>, List<Fate>) {
   :sensor_stuck   => ([], [])
 }
 
-test "a fault is reported, leaves nothing on, and is got over once it clears" {
+test "a fault has its symptoms, leaves nothing on, and is got over once it clears" {
   fault = each(Fault.all)
   var trial = Trial(Scene([night], [Visit { at: 20s }, Visit { at: 10m, name: "badger" }]))
   trial.run_until(10s)

@@ -1,0 +1,110 @@
+// The driver on a board that answers at random. The rules are then checked the slow and obvious
+// way, on the record of all that happened, without using any of the driver's own state.
+import random
+import trapwake { Bounds, Driver, Level, Reading, Settings, Shot, Span }
+import trapwake/board { Board, CameraState, CardState, Climate, Pins, Status }
+
+// One wake, as the board saw it.
+data Wake {
+  at: Duration,
+  threshold: Level?,
+  status: Status,
+  pins: Pins = Pins {},
+  has_fired: Bool = false,
+  has_flashed: Bool = false,
+  has_started_write: Bool = false,
+}
+
+type Hostile {
+  dice: random.Rng,
+  now: Duration = 0s,
+  last_lap: Duration = 0s,
+  wakes: List<Wake> = [],
+}
+
+const signals: [i16] = [0, 0, 0, 0, 0, 0, 0, 0, 45, -45, 700, -700, 700, -700, 32_767, -32_768]
+const lateness = [0s, 0s, 0s, 50ms, 100ms, 100ms, 500ms, 500ms, 800ms, 4s]
+
+Hostile is Board {
+  fn lap(edit self) -> Span { @now - replace(edit @last_lap, @now) }
+
+  fn sleep(edit self, limit: Span, threshold: Level?) {
+    @now += limit * @dice.below(2) + lateness[@dice.below(lateness.size)]
+    status = Status {
+      signal: signals[@dice.below(signals.size)],
+      camera: CameraState.all[@dice.below(3)],
+      card: CardState.all[@dice.below(3)],
+      is_flash_charged: @dice.chance(0.6),
+    }
+
+    @wakes.push(Wake { at: @now, threshold, status })
+  }
+
+  fn read(self) -> Status { @wakes[@wakes.size - 1].status }
+
+  fn read_climate(edit self) -> Climate {
+    Climate { air: i16(@dice.between(-400, 600)), lux: u32(@dice.below(45)) }
+  }
+
+  fn set_pins(edit self, pins: Pins) { @wakes[@wakes.size - 1].pins = pins }
+
+  fn fire_shutter(edit self, has_flash: Bool) {
+    @wakes[@wakes.size - 1].has_fired = true
+    @wakes[@wakes.size - 1].has_flashed = has_flash
+  }
+
+  fn start_write(edit self, _shot: Shot) { @wakes[@wakes.size - 1].has_started_write = true }
+}
+
+fn was_read(reading: Reading, wakes: [Wake]) -> Bool {
+  wakes.any(wake => wake.at == reading.at and wake.status.signal == reading.signal)
+}
+
+// Checks a shot against the wakes that came before the one at which it was taken.
+fn audit(shot: Shot, wakes: [Wake], settings: Settings) {
+  first = shot.evidence.first
+  second = shot.evidence.second
+  gap = second.at - first.at
+  expect was_read(first, wakes) and was_read(second, wakes)
+  expect Int(first.signal) * second.signal < 0 and 50ms <= gap <= 3s
+  expect min(Int(first.signal).abs(), Int(second.signal).abs()) >= settings.bounds.lowest
+  expect shot.at - second.at <= gap * 2
+
+  for index in 0..wakes.size - 1 {
+    wake = wakes[index]
+    if wake.has_fired { expect first.at > wake.at }
+    if wake.has_flashed { expect first.at > wake.at + settings.settle }
+    if wake.pins.motor is not :off { expect first.at > wakes[index + 1].at + settings.settle }
+  }
+}
+
+test "the rules hold whatever the board says" (seed: u64, settle_ms: u8, is_narrow: Bool) {
+  bounds = if is_narrow { Bounds(40, 40) } else { Bounds(20, 600) }
+  settings = Settings { bounds, settle: 4ms * settle_ms }
+  var driver = Driver(settings), board = Hostile { dice: random.new(seed) }
+  var shots = List<Shot>(), finished = List<Shot>()
+  for _ in 0..1500 {
+    report = with Board = edit board { driver.step() }
+    wake = board.wakes[board.wakes.size - 1]
+    if report.picture is some(picture) { finished.push(picture.shot) }
+    if report.trigger is some(:shot(shot)) {
+      expect wake.has_fired and wake.status.camera is :ready and shot.at == wake.at
+      expect shot.has_flash == wake.has_flashed
+      audit(shot, board.wakes, settings)
+      shots.push(shot)
+    } else {
+      expect not wake.has_fired
+    }
+
+    if wake.pins.is_charger_on {
+      expect wake.pins.is_camera_on and wake.status.card is not :busy and not wake.has_started_write
+    }
+
+    if wake.threshold is some(level) { expect bounds.lowest <= level <= bounds.highest }
+  }
+
+  // Every picture's fate is reported once and in order, though the last may still be in hand.
+  expect shots.size > 0 and shots.size - finished.size <= 1
+  expect finished == shots[..finished.size]
+  expect driver.now() == board.now
+}
