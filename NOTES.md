@@ -10,3 +10,17 @@ SPEC.md names no hardware. The driver assumes one signed reading (the left eleme
 4. The thresholds never leave the bounds that I set.
 5. A confirmed animal is photographed as soon as that's possible, or I'm told why it wasn't. I don't get a picture of where it used to be.
 6. The processor sleeps almost all the time, and nothing that's broken keeps the camera or the charger on.
+
+## Other rules
+- A pulse that reaches the hint threshold but not the confirm one is background, and raises both thresholds at once. The background halves in about three minutes.
+- Strong movement that goes on for longer than `max_gap` after a confirmation or a lone pulse is background too. So a herd or a grazing deer gets few pictures, and the trap is less sensitive for some minutes afterward.
+- After a strong pulse or the trap's own noise, the signal has to be calm for half a second before another animal counts. If it never calms, the trap listens again after ten seconds, so grass that beats the owner's upper bound does get photographed.
+- The second pulse has to be at least a third of the first, which rules out a glint of sun and its rebound.
+- In air that's hotter than the coat, the pulses come in the other order, and the direction allows for that. Within two degrees of the coat, the direction is `unknown`.
+- The sensor is ignored while a confirmed animal waits for the camera.
+- At night, an animal is missed if the flash isn't charged in time. It isn't photographed in the dark.
+- The camera goes off as soon as a hint comes to nothing. It lingers only after a confirmed animal.
+- Temperature and light are read every ten seconds. The filter moves at the start, and at dusk and dawn between animals. The flash is used whenever the filter is set for the night.
+- An exposure or a write that outlasts `picture_timeout` has its power cut, and its picture is reported as lost. A write that fails isn't tried again.
+- A sensor that's stuck makes one hint and no report. It shows as thresholds that stay high.
+- The account counts a write until the wake that sees its end, which can be up to 10 ms late.
