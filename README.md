@@ -50,8 +50,8 @@ The processor sleeps 99.99% of that time. A step takes about 7 ns on a desktop p
 
 ## What's proved
 These hold for any settings, and whatever the board answers:
-- The shutter fires only when the board has just said that the camera, and the flash if it's used, is ready. It fires only for two readings that the board really gave, on opposite sides of zero, both as large as the confirm threshold, and within the allowed gap.
-- Both of those readings come more than `settle` after the last wake at which the driver fired the flash or had the motor on.
+- The shutter fires only when the board has just said that the camera, and the flash if it's used, is ready. It fires only for two readings that the board really gave, on opposite sides of zero, within the allowed gap, and both as large as the confirm threshold in the shot's evidence, which is within the owner's bounds.
+- Both of those readings come more than `settle` after the last wake at which the driver fired the flash or had the motor on. That's by the driver's clock, and that it keeps the board's time is only tested.
 - The charger is on only if the card has just read as not busy and no write has started since. It's switched off before a write starts.
 - Both thresholds, and the comparator, stay within the owner's bounds. More background movement never lowers a threshold, and air that's nearer the coat's temperature never raises one.
 - Every step asks to sleep for at least 10 ms, and for a second when there's nothing to do. It ends if the board's operations do, and no sum or conversion in it can overflow.

@@ -47,7 +47,6 @@ pub type Simulator {
 
   // The board's own measurement, to hold the driver's account against.
   pub readonly meter: Account = Account {},
-  pub readonly wakes: Int = 0,
   pub readonly pins: Pins = Pins {},
 
   hardware: Hardware,
@@ -79,7 +78,6 @@ pub Simulator is Board {
     }
 
     @pass(slept)
-    @wakes += 1
   }
 
   fn read(edit self) -> Status {
