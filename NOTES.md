@@ -19,8 +19,8 @@ SPEC.md names no hardware. The driver assumes one signed reading (the left eleme
 - In air that's hotter than the coat, the pulses come in the other order, and the direction allows for that. Within two degrees of the coat, the direction is `unknown`.
 - The sensor is ignored while a confirmed animal waits for the camera.
 - At night, an animal is missed if the flash isn't charged in time. It isn't photographed in the dark.
-- The camera goes off as soon as a hint comes to nothing. It lingers only after a confirmed animal.
+- A hint lasts for at most twice `max_gap`, even if the signal is still rising. The camera goes off as soon as a hint comes to nothing. It lingers only after a confirmed animal.
 - Temperature and light are read every ten seconds. The filter moves at the start, and at dusk and dawn between animals. The flash is used whenever the filter is set for the night.
 - An exposure or a write that outlasts `picture_timeout` has its power cut, and its picture is reported as lost. A write that fails isn't tried again.
-- A sensor that's stuck makes one hint and no report. It shows as thresholds that stay high.
+- A sensor that sticks or drifts makes a hint but no report. It shows as thresholds that stay high.
 - The account counts a write until the wake that sees its end, which can be up to 10 ms late.

@@ -113,3 +113,23 @@ test "the account has the time between sleeps as the processor's" {
   expect driver.account == Account { ..before, elapsed: before.elapsed + 1007ms, processor: 7ms }
   expect driver.account.motor == 200ms
 }
+
+// How long the camera is on in ten minutes of this signal, which should make no trigger.
+fn Driver.camera_time_with(edit self, signal_at: fn(Duration) -> Int) -> Duration {
+  start = @now()
+  before = @account.camera
+  while @now() < start + 10m {
+    Board.status.signal = i16(signal_at(@now() - start))
+    expect @step().trigger is none
+  }
+
+  @account.camera - before
+}
+
+test "a sensor that drifts makes one hint, which runs out" {
+  side = each(1, -1)
+  var driver = settled()
+  _ = driver.hold(0, 17s)
+  expect driver.camera_time_with(since => side * (200 + since / 500ms)) == 6010ms
+  expect driver.pins == Pins {}
+}

@@ -87,15 +87,27 @@ pub fn Detector.observe(
     result is :animal(evidence) and evidence.first == pulse.peak and evidence.second == reading
   }
 
+  // A hint runs out, and nothing that the signal does can renew it.
+  claim if self is :following(pulse) {
+    reading.at - pulse.hinted_at <= settings.max_gap * 2
+      and pulse.hinted_at
+        == if old self is :following(before) { before.hinted_at } else { reading.at }
+  }
+
   (next, finding) = match self {
     :quiet => (listen(reading, thresholds), Finding.nothing)
     :following(pulse) => follow(pulse, reading, thresholds, air, settings)
     :restless(unrest) => wait_for_calm(unrest, reading, thresholds, settings)
   }
 
-  self = next
+  is_overdue = next is :following(pulse) and reading.at - pulse.hinted_at > longest_hint(settings)
+  self = if is_overdue { restless_from(reading.at) } else { next }
   finding
 }
+
+// Each new peak starts the gap again, so a signal that keeps creeping up would hold the camera on
+// for good. An animal's pulse takes no longer to rise than the gap that follows it.
+fn longest_hint(settings: Settings) -> Duration { settings.max_gap * 2 }
 
 fn listen(reading: Reading, thresholds: Thresholds) -> Detector {
   if reading.strength() < thresholds.hint { return :quiet }

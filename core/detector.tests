@@ -97,3 +97,11 @@ test "a stuck sensor makes one hint and no more" {
     expect (detector is :following(_)) == (tick <= 30)
   }
 }
+
+// A first pulse that rises by a count at each step.
+fn creeping(steps: Size) -> List<i16> { List.filled_by(steps, step => i16(200 + step)) }
+
+test "a pulse that keeps rising is followed for six seconds, and no longer" {
+  expect animals(creeping(61) + [-300]) == 1
+  expect animals(creeping(62) + [-300]) == 0
+}
