@@ -10,7 +10,7 @@ import ./core/detector { Detector, is_confirmation }
 import ./core/energy
 import ./core/filter { Filter }
 import ./core/settings
-import ./core/tuner { Background }
+import ./core/tuner { Background, FalseAlarms }
 
 pub type BadBounds = settings.BadBounds
 pub type Bounds = settings.Bounds
@@ -61,6 +61,7 @@ pub unique type Driver {
 
   air: Temperature = 0,
   background: Background = Background(),
+  false_alarms: FalseAlarms = FalseAlarms(),
   detector: Detector = detector.restless_from(0s),
   camera: Camera = Camera(),
   filter: Filter = Filter(),
@@ -241,11 +242,19 @@ fn Driver.listen(edit self, signal: i16) {
 
   match @detector.observe(reading, @thresholds(), @air, @settings) {
     :animal(evidence) => @camera.confirm(evidence)
-    // More than the upper bound can't raise the thresholds, and would only take longer to fade.
-    :background(strength) => @background.learn(min(strength, @settings.bounds.highest))
+    :background(strength) => @learn(strength)
+    :false_alarm(strength) => {
+      @false_alarms.add(reading.at)
+      if @false_alarms.are_background() { @learn(strength) }
+    }
     :nothing => if @detector is :quiet and reading.at >= @next_survey {
       @background.survey(reading.strength())
       @next_survey = reading.at + survey_interval
     }
   }
+}
+
+fn Driver.learn(edit self, strength: Strength) {
+  // More than the upper bound can't raise the thresholds, and would only take longer to fade.
+  @background.learn(min(strength, @settings.bounds.highest))
 }

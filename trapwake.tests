@@ -133,3 +133,21 @@ test "a sensor that drifts makes one hint, which runs out" {
   expect driver.camera_time_with(since => side * (200 + since / 500ms)) == 6010ms
   expect driver.pins == Pins {}
 }
+
+test "a sensor that crackles soon stops starting the camera" {
+  var driver = settled()
+  period = each(2s, 4s, 20s)
+  crackle = driver.camera_time_with(since => if since % period < 1s { 900 } else { 0 })
+  expect crackle < 30s
+
+  // Once it has stopped, the trap gets its hearing back.
+  _ = driver.hold(0, 15m)
+  expect driver.thresholds() == Thresholds { hint: 80, confirm: 160 }
+}
+
+test "a crackle that beats the upper bound starts the camera each time, for one hint" {
+  var driver = settled()
+  for _ in 0..20 { expect driver.hold(30_000, 1ms) + driver.hold(0, 4s) == [] }
+  expect driver.account.camera == 3010ms * 20 and driver.pins == Pins {}
+  expect driver.thresholds() == Thresholds { hint: 2000, confirm: 2000 }
+}

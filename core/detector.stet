@@ -58,7 +58,8 @@ pub data Unrest { since: Duration, last_movement: Duration }
 
 pub type Detector = quiet | following(Pulse) | restless(Unrest)
 
-pub type Finding = nothing | background(Strength) | animal(Evidence)
+// A false alarm is a hint that was given up on. It holds the height of its pulse.
+pub type Finding = nothing | background(Strength) | false_alarm(Strength) | animal(Evidence)
 
 pub fn Reading.strength(self) -> Strength { Int(@signal).abs() }
 
@@ -100,8 +101,12 @@ pub fn Detector.observe(
     :restless(unrest) => wait_for_calm(unrest, reading, thresholds, settings)
   }
 
-  is_overdue = next is :following(pulse) and reading.at - pulse.hinted_at > longest_hint(settings)
-  self = if is_overdue { restless_from(reading.at) } else { next }
+  if next is :following(pulse) and reading.at - pulse.hinted_at > longest_hint(settings) {
+    self = restless_from(reading.at)
+    return :false_alarm(pulse.peak.strength())
+  }
+
+  self = next
   finding
 }
 
@@ -122,11 +127,11 @@ fn follow(
   settings: Settings,
 ) -> (Detector, Finding) {
   gap = reading.at - pulse.peak.at
-  if gap > settings.max_gap { return (restless_from(reading.at), :nothing) }
+  peak = pulse.peak.strength()
+  if gap > settings.max_gap { return (restless_from(reading.at), :false_alarm(peak)) }
 
   // The height is positive on the first pulse's side of zero.
   height = if pulse.peak.signal > 0 { Int(reading.signal) } else { -Int(reading.signal) }
-  peak = pulse.peak.strength()
   if height > peak {
     return (:following(Pulse { ..pulse, peak: reading }), :nothing)
   }
@@ -140,7 +145,7 @@ fn follow(
   // The two elements see the same body, so their pulses are alike. A flash of sunlight makes one
   // pulse and a small rebound.
   if -height < max(thresholds.confirm, peak / 3) { return (:following(pulse), :nothing) }
-  if gap < settings.min_gap { return (restless_from(reading.at), :nothing) }
+  if gap < settings.min_gap { return (restless_from(reading.at), :false_alarm(peak)) }
 
   evidence = Evidence {
     hinted_at: pulse.hinted_at,

@@ -105,3 +105,9 @@ test "a pulse that keeps rising is followed for six seconds, and no longer" {
   expect animals(creeping(61) + [-300]) == 1
   expect animals(creeping(62) + [-300]) == 0
 }
+
+test "a hint that's given up on is a false alarm" {
+  expect findings([900, 0], 3001ms) == [:false_alarm(900)]
+  expect findings([900, -900], 49ms) == [:false_alarm(900)]
+  expect findings(creeping(62)) == [:false_alarm(261)]
+}
