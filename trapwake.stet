@@ -55,8 +55,8 @@ pub unique type Driver {
   pub readonly settings: Settings,
   pub readonly account: Account = Account {},  // It's up to date as of the last wake.
 
-  // The last wake at which the flash or the motor may have been on. A driver starts out disturbed,
-  // in case the processor was reset just after a flash.
+  // The last moment at which the flash or the motor may have been on. A driver starts out
+  // disturbed, in case the processor was reset just after a flash.
   pub readonly disturbed_at: Span = 0s,
 
   air: Temperature = 0,
@@ -82,6 +82,7 @@ pub unique type Driver {
   claim if @detector is :following(pulse) {
     @camera.waiting is none
       and @heard.has(pulse.peak)
+      and pulse.peak.at <= @account.elapsed
       and pulse.peak.at - @disturbed_at > @settings.settle
   }
 
@@ -89,6 +90,7 @@ pub unique type Driver {
     is_confirmation(evidence, @settings)
       and @heard.has(evidence.first)
       and @heard.has(evidence.second)
+      and evidence.second.at <= @account.elapsed
       and evidence.first.at - @disturbed_at > @settings.settle
   }
 
@@ -107,6 +109,18 @@ pub fn Driver.thresholds(self) -> Thresholds {
 pub fn Driver.step(edit self) -> Report uses board.Board {
   claim terminates
   claim @settings == old @settings
+
+  // The driver's clock is the sum of the board's laps. One is taken on each side of the sleep, and
+  // before the board is read or told anything.
+  claim Board.lap.calls.size == 2
+    and Board.lap.calls[0].result is some(awake)
+    and Board.lap.calls[1].result is some(asleep)
+    and @now() == old @now() + awake + asleep
+
+  claim before Board.sleep(_, _) { Board.lap.calls.size == 1 }
+  claim before Board.lap() { Board.lap.calls.size == Board.sleep.calls.size }
+  claim before Board.read() { Board.lap.calls.size == 2 and Board.read never called }
+  claim before Board.set_pins(_) { Board.read called }
 
   // The shutter fires only for a reported shot, and only if the camera and any flash are ready.
   claim Board.fire_shutter.calls.size == if result.trigger is some(:shot(_)) { 1 } else { 0 }
@@ -130,14 +144,18 @@ pub fn Driver.step(edit self) -> Report uses board.Board {
       and @heard.has(shot.evidence.second)
   }
 
-  // Every flash and every run of the motor is remembered, and a shot's pulses come after the sensor
-  // has settled from them.
+  // Every flash and every run of the motor is remembered, up to the end of its last wake, and a
+  // shot's pulses come after the sensor has settled from them.
   claim @disturbed_at >= old @disturbed_at
   claim every Board.fire_shutter(has_flash) returned _ { not has_flash or @disturbed_at == @now() }
   claim every Board.set_pins(pins) returned _ { pins == @pins }
   claim if @pins.motor is not :off or old @pins.motor is not :off { @disturbed_at == @now() }
+  claim if old @disturbed_at == old @now() {
+    Board.lap.calls[0].result is some(awake) and @disturbed_at >= old @now() + awake
+  }
+
   claim if result.trigger is some(:shot(shot)) {
-    shot.evidence.first.at - old @disturbed_at > @settings.settle
+    shot.evidence.first.at - old @disturbed_at > @settings.settle and old @disturbed_at < old @now()
   }
 
   // The charger is never on while the card is busy, and a write never starts while it's on.
@@ -209,6 +227,9 @@ fn Driver.sleep(edit self) {
   awake = Board.lap()
   Board.sleep(@sleep_limit(), threshold)
   asleep = Board.lap()
+
+  // A wake is dated by its start, but it may have stopped the motor at its very end.
+  if @disturbed_at == @now() { @disturbed_at += awake }
   energy.record(edit @account, awake, asleep, @pins, @camera.work is :writing(_, _))
   if is_disturbing(@filter, @camera) { @disturbed_at = @account.elapsed }
 }

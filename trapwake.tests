@@ -151,3 +151,15 @@ test "a crackle that beats the upper bound starts the camera each time, for one 
   expect driver.account.camera == 3010ms * 20 and driver.pins == Pins {}
   expect driver.thresholds() == Thresholds { hint: 2000, confirm: 2000 }
 }
+
+test "the settling time counts from the end of a slow wake that stopped the motor" {
+  var driver = Driver()
+  _ = driver.hold(0, 1ms)
+  while driver.pins.motor is not :off { _ = driver.step() }
+
+  // The board may have taken this long to get to its pins, so the sensor has only begun to ring.
+  woke_at = driver.now()
+  Board.elapsed = 790ms
+  expect driver.hold(0, 1ms) + driver.swing() == []
+  expect driver.disturbed_at == woke_at + 790ms
+}
