@@ -144,6 +144,19 @@ pub fn Driver.step(edit self) -> Report uses board.Board {
       and @heard.has(shot.evidence.second)
   }
 
+  // An animal is confirmed by this wake's reading, against the thresholds that are in force, and
+  // those go by the last temperature that the board gave. Its evidence never changes after that.
+  claim if old @camera.waiting is some(evidence) { @animal(result) == evidence }
+  claim if old @camera.waiting is none and @animal(result) is some(evidence) {
+    evidence.second.at == @now()
+      and evidence.thresholds == @thresholds()
+      and evidence.air == @air
+      and @background == old @background
+  }
+
+  claim every Board.read_climate() returned climate { @air == climate.air }
+  claim Board.read_climate called or @air == old @air
+
   // Every flash and every run of the motor is remembered, up to the end of its last wake, and a
   // shot's pulses come after the sensor has settled from them.
   claim @disturbed_at >= old @disturbed_at
@@ -177,10 +190,11 @@ pub fn Driver.step(edit self) -> Report uses board.Board {
     limit >= 10ms and if (old self).is_idle() { limit == 1s and threshold is not none }
   }
 
-  // The comparator is never set outside the owner's bounds.
+  // The comparator is set to the hint threshold, and never outside the owner's bounds.
   claim before Board.sleep(_, threshold) {
     if threshold is some(level) {
-      old @settings.bounds.lowest <= level <= old @settings.bounds.highest
+      level == (old self).thresholds().hint
+        and old @settings.bounds.lowest <= level <= old @settings.bounds.highest
     }
   }
 
@@ -211,6 +225,15 @@ pub fn Driver.step(edit self) -> Report uses board.Board {
   if orders.trigger is some(:shot(shot)) { Board.fire_shutter(shot.has_flash) }
   if orders.write is some(shot) { Board.start_write(shot) }
   Report { trigger: orders.trigger, picture: orders.finished }
+}
+
+// The confirmed animal that a step has just reported, or that's still waiting after it.
+spec fn Driver.animal(self, report: Report) -> Evidence? {
+  match report.trigger {
+    some(:shot(shot)) => shot.evidence
+    some(:miss(miss)) => miss.evidence
+    none => @camera.waiting
+  }
 }
 
 spec fn Driver.is_idle(self) -> Bool {

@@ -163,3 +163,19 @@ test "the settling time counts from the end of a slow wake that stopped the moto
   expect driver.hold(0, 1ms) + driver.swing() == []
   expect driver.disturbed_at == woke_at + 790ms
 }
+
+test "a shot's evidence has the thresholds that confirmed it, though they've moved since" {
+  var driver = settled()
+  _ = driver.hold(100, 1ms) + driver.hold(0, 1ms) + driver.hold(0, 2s)
+  Board.status.camera = :busy
+  expect driver.hold(900, 2500ms) + driver.hold(-900, 1ms) == []
+  confirmed_by = driver.thresholds()
+  expect confirmed_by.confirm > 200
+
+  Board.climate.air = -300
+  expect driver.hold(0, 2s) == [] and driver.thresholds() != confirmed_by
+
+  Board.status.camera = :ready
+  [:shot(shot)] = driver.hold(0, 1ms) else panic("there was no shot")
+  expect shot.evidence.thresholds == confirmed_by and shot.evidence.air == 100
+}
