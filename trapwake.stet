@@ -5,8 +5,8 @@ pub module
 must only panic explicitly
 
 import ./board { Board, Pins, Status }
-import ./core/camera { Camera, Situation }
-import ./core/detector { Detector, is_confirmation }
+import ./core/camera { Camera, Situation, has_left }
+import ./core/detector { Detector, completes_pair, is_confirmation }
 import ./core/energy
 import ./core/filter { Filter }
 import ./core/settings
@@ -71,12 +71,20 @@ pub unique type Driver {
 
   // Every reading so far. It's only for the proofs, and takes no memory.
   heard: ProofOnly<List<Reading>> = proof_only([]),
+
+  // The last wake that reported a shot or a miss. It's only for the proofs too.
+  triggered_at: ProofOnly<Duration> = proof_only(0s),
 }
   claim @disturbed_at <= @account.elapsed and @pins.motor == @filter.motor
+  claim @pins.is_camera_on == @camera.is_powered
 
   // While the trap is making noise, there's no animal in hand.
   claim if is_disturbing(@filter, @camera) {
     @disturbed_at == @account.elapsed and @detector is not :following(_) and @camera.waiting is none
+  }
+
+  claim if @detector is :quiet {
+    @camera.waiting is none and @account.elapsed - @disturbed_at > @settings.settle
   }
 
   claim if @detector is :following(pulse) {
@@ -93,6 +101,15 @@ pub unique type Driver {
       and evidence.second.at <= @account.elapsed
       and evidence.first.at - @disturbed_at > @settings.settle
   }
+
+  // A trigger uses up its pulses. Any that the driver has in hand came later.
+  claim @triggered_at <= @account.elapsed and match @detector {
+    :quiet => @triggered_at < @account.elapsed
+    :following(pulse) => @triggered_at < pulse.peak.at
+    :restless(unrest) => @triggered_at <= unrest.since <= unrest.last_movement <= @account.elapsed
+  }
+
+  claim if @camera.waiting is some(evidence) { @triggered_at < evidence.first.at }
 
 pub fn Driver.new(settings: Settings = Settings {}) -> Driver { Driver { settings } }
 
@@ -124,6 +141,10 @@ pub fn Driver.step(edit self) -> Report uses board.Board {
 
   // The shutter fires only for a reported shot, and only if the camera and any flash are ready.
   claim Board.fire_shutter.calls.size == if result.trigger is some(:shot(_)) { 1 } else { 0 }
+  claim every Board.fire_shutter(has_flash) returned _ {
+    result.trigger is some(:shot(shot)) and shot.has_flash == has_flash
+  }
+
   claim before Board.fire_shutter(has_flash) {
     last Board.read returned status
       and status.camera is :ready
@@ -156,6 +177,64 @@ pub fn Driver.step(edit self) -> Report uses board.Board {
 
   claim every Board.read_climate() returned climate { @air == climate.air }
   claim Board.read_climate called or @air == old @air
+
+  // A quiet driver takes every hint and nothing less, and never passes over a matching second
+  // pulse.
+  claim last Board.read returned status and match old @detector {
+    :quiet => (@detector is :following(_))
+      == (Int(status.signal).abs() >= @thresholds_with(old @background).hint)
+    :following(pulse) => if completes_pair(
+      pulse.peak,
+      Reading { at: @now(), signal: status.signal },
+      @thresholds_with(old @background),
+      @settings,
+    ) {
+      @animal(result) is some(evidence) and evidence.first == pulse.peak
+    }
+    :restless(_) => true
+  }
+
+  // The camera is on for any hint, animal or picture, unless it has just hung. The flash charges
+  // whenever it's needed and the card allows.
+  claim if (@detector is :following(_) or @camera.is_occupied()) and not has_hung(result) {
+    @pins.is_camera_on
+  }
+
+  claim last Board.read returned status
+    and @pins.is_charger_on
+      == (@pins.is_camera_on
+        and not (old self).is_flash_ready(status)
+        and @camera.work is :idle
+        and status.card is not :busy)
+
+  // A confirmed animal is shot at the first wake that allows it, and is a miss exactly when it has
+  // left the frame. The reason for a miss is true.
+  claim last Board.read returned status
+    and if @animal(result) is some(evidence) {
+      is_free = old @camera.work is :idle or (result.picture is not none and not has_hung(result))
+      is_camera_ready = old @pins.is_camera_on and is_free and status.camera is :ready
+      is_flash_ready = (old self).is_flash_ready(status)
+
+      if has_left(evidence, @now(), @settings) {
+        result.trigger is some(:miss(miss)) and miss.at == @now() and match miss.reason {
+          :camera_not_ready => not is_camera_ready
+          :flash_not_ready => is_camera_ready and not is_flash_ready
+          :too_late => is_camera_ready and is_flash_ready
+        }
+      } else if is_camera_ready and is_flash_ready {
+        result.trigger is some(:shot(shot))
+          and shot.at == @now()
+          and shot.has_flash == (old @filter).is_set_for_night()
+      } else {
+        result.trigger is none
+      }
+    }
+
+  // No pulse makes two triggers, since each trigger's pulses come after the trigger before it.
+  claim @triggered_at == if result.trigger is none { old @triggered_at } else { @now() }
+  claim if @animal(result) is some(evidence) {
+    old @triggered_at < evidence.first.at <= evidence.second.at <= @now()
+  }
 
   // Every flash and every run of the motor is remembered, up to the end of its last wake, and a
   // shot's pulses come after the sensor has settled from them.
@@ -209,6 +288,7 @@ pub fn Driver.step(edit self) -> Report uses board.Board {
   needs_flash = @filter.is_set_for_night()
   orders = @camera.advance(Situation { now, status, is_hinted, needs_flash }, @settings)
   @filter.advance(now, not is_hinted and not @camera.is_occupied(), @settings)
+  if orders.trigger is not none { @triggered_at = proof_only(now) }
   if is_disturbing(@filter, @camera) {
     @disturbed_at = now
     @detector = detector.restless_from(now)
@@ -234,6 +314,19 @@ spec fn Driver.animal(self, report: Report) -> Evidence? {
     some(:miss(miss)) => miss.evidence
     none => @camera.waiting
   }
+}
+
+// The thresholds that a wake's reading is judged by, before it has moved the background.
+spec fn Driver.thresholds_with(self, background: Background) -> Thresholds {
+  tuner.thresholds(@settings, @air, background.strength())
+}
+
+spec fn Driver.is_flash_ready(self, status: Status) -> Bool {
+  status.is_flash_charged or not @filter.is_set_for_night()
+}
+
+spec fn has_hung(report: Report) -> Bool {
+  report.picture is some(picture) and picture.fate is :camera_stuck | :card_stuck
 }
 
 spec fn Driver.is_idle(self) -> Bool {

@@ -36,7 +36,7 @@ pub data Orders {
   finished: Picture?,
 }
 
-spec fn has_left(evidence: Evidence, now: Duration, settings: Settings) -> Bool {
+pub spec fn has_left(evidence: Evidence, now: Duration, settings: Settings) -> Bool {
   gap = evidence.second.at - evidence.first.at
   now > evidence.second.at + gap * settings.gaps_in_frame
 }

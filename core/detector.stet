@@ -30,7 +30,7 @@ pub spec fn is_confirmation(evidence: Evidence, settings: Settings) -> Bool {
     and settings.bounds.lowest <= evidence.thresholds.hint <= needed <= settings.bounds.highest
 }
 
-spec fn completes_pair(
+pub spec fn completes_pair(
   peak: Reading,
   reading: Reading,
   thresholds: Thresholds,
