@@ -230,6 +230,44 @@ pub fn Driver.step(edit self) -> Report uses board.Board {
       }
     }
 
+  // Each shot is in hand until its fate is reported. It's written once, as soon as the board has
+  // its picture and the card is free.
+  claim if result.picture is some(picture) { (old @camera).shot_in_hand() == picture.shot }
+  claim if result.trigger is some(:shot(shot)) {
+    @camera.work == :exposing(shot) and (old @camera.work is :idle or result.picture is not none)
+  } else if result.picture is not none {
+    @camera.work is :idle
+  } else {
+    @camera.shot_in_hand() == (old @camera).shot_in_hand()
+  }
+
+  claim last Board.read returned status
+    and if old @camera.work is :exposing(shot) and can_write(status) {
+      Board.start_write.calls.size == 1
+        and Board.start_write(shot) called
+        and @camera.work == :writing(shot, @now())
+    } else {
+      Board.start_write never called
+        and (@camera.work == old @camera.work
+          or result.picture is not none
+          or old @camera.work is :idle)
+    }
+
+  // A picture's fate is true. Whatever hung has its power cut, and a busy card takes the blame.
+  claim last Board.read returned status
+    and result.picture?.fate == match old @camera.work {
+      :idle => none
+      :exposing(shot) if can_write(status) or @now() - shot.at <= @settings.picture_timeout => none
+      :exposing(_) => if status.card is :busy { Fate.card_stuck } else { Fate.camera_stuck }
+      :writing(_, since) => match status.card {
+        :idle => Fate.saved
+        :failed => Fate.card_failed
+        :busy => if @now() - since > @settings.picture_timeout { Fate.card_stuck } else { none }
+      }
+    }
+
+  claim if has_hung(result) { not @pins.is_camera_on }
+
   // No pulse makes two triggers, since each trigger's pulses come after the trigger before it.
   claim @triggered_at == if result.trigger is none { old @triggered_at } else { @now() }
   claim if @animal(result) is some(evidence) {
@@ -323,6 +361,10 @@ spec fn Driver.thresholds_with(self, background: Background) -> Thresholds {
 
 spec fn Driver.is_flash_ready(self, status: Status) -> Bool {
   status.is_flash_charged or not @filter.is_set_for_night()
+}
+
+spec fn can_write(status: Status) -> Bool {
+  status.camera is :has_picture and status.card is not :busy
 }
 
 spec fn has_hung(report: Report) -> Bool {

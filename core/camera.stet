@@ -41,6 +41,13 @@ pub spec fn has_left(evidence: Evidence, now: Duration, settings: Settings) -> B
   now > evidence.second.at + gap * settings.gaps_in_frame
 }
 
+pub spec fn Camera.shot_in_hand(self) -> Shot? {
+  match @work {
+    :idle => none
+    :exposing(shot) | :writing(shot, _) => shot
+  }
+}
+
 pub fn Camera.new() -> Camera { Camera {} }
 
 pub fn Camera.is_occupied(self) -> Bool { @waiting is not none or @work is not :idle }

@@ -108,6 +108,13 @@ test "an exposure that hangs is reported, and the power is cut" {
   expect not camera.is_powered and not camera.is_occupied()
 }
 
+test "a picture that times out behind a busy card is the card's fault" {
+  state = each(CameraState.busy, CameraState.has_picture)
+  var camera = exposing()
+  expect camera.wake(6s, state, :busy) is Orders { write: none, finished: none, .. }
+  expect camera.wake(6001ms, state, :busy).finished?.fate == :card_stuck
+}
+
 test "a write that hangs is reported, and the charger stays off while the card is busy" {
   var camera = exposing()
   _ = camera.wake(2s, :has_picture)
