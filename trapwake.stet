@@ -69,11 +69,13 @@ pub unique type Driver {
   next_survey: Duration = 0s,
   next_climate: Duration = 0s,
 
-  // Every reading so far. It's only for the proofs, and takes no memory.
-  heard: ProofOnly<List<Reading>> = proof_only([]),
+  // The rest is only for the proofs, and is never worked out.
+  heard: ProofOnly<List<Reading>> = proof_only([]),    // Every reading so far.
+  triggered_at: ProofOnly<Duration> = proof_only(0s),  // The last wake with a shot or a miss.
+  longest_step: ProofOnly<Duration> = proof_only(0s),  // The longest time from a wake to the next.
 
-  // The last wake that reported a shot or a miss. It's only for the proofs too.
-  triggered_at: ProofOnly<Duration> = proof_only(0s),
+  // The last wake that found the camera off, or that had something to report.
+  silent_since: ProofOnly<Duration> = proof_only(0s),
 }
   claim @disturbed_at <= @account.elapsed and @pins.motor == @filter.motor
   claim @pins.is_camera_on == @camera.is_powered
@@ -111,7 +113,17 @@ pub unique type Driver {
 
   claim if @camera.waiting is some(evidence) { @triggered_at < evidence.first.at }
 
-pub fn Driver.new(settings: Settings = Settings {}) -> Driver { Driver { settings } }
+  // A new driver is on schedule, and stays so. That can't be a plain claim of the type, since the
+  // clock moves at the start of a step, and the stages only catch up by its end.
+  claim every pub method {
+    if (old self).is_on_schedule() { @is_on_schedule() }
+  }
+
+pub fn Driver.new(settings: Settings = Settings {}) -> Driver {
+  claim result.is_on_schedule() and result.settings == settings and result.now() == 0s
+
+  Driver { settings }
+}
 
 // The time of the last wake, counted from when the driver was made.
 pub fn Driver.now(self) -> Span { @account.elapsed }
@@ -301,6 +313,15 @@ pub fn Driver.step(edit self) -> Report uses board.Board {
     last Board.set_pins(pins) returned _ and not pins.is_charger_on
   }
 
+  // Whatever is broken, the camera is never on for long without a report, and the charger is only
+  // on when the camera is.
+  claim @longest_step == max(old @longest_step, @now() - old @now())
+  claim @silent_since
+    == if old @pins.is_camera_on and result.is_empty() { old @silent_since } else { @now() }
+  claim if (old self).is_on_schedule() and (@pins.is_camera_on or @pins.is_charger_on) {
+    @now() <= @silent_since + longest_silence(@settings) + @longest_step
+  }
+
   // Every step sleeps. With nothing to do, that's for a whole second unless the comparator trips.
   claim Board.sleep.calls.size == 1
   claim before Board.sleep(limit, threshold) {
@@ -315,8 +336,10 @@ pub fn Driver.step(edit self) -> Report uses board.Board {
     }
   }
 
+  spec previous_wake = @now()
   @sleep()
   now = @now()
+  @longest_step = proof_only(max(@longest_step, now - previous_wake))
   @check_climate()
 
   status = Board.read()
@@ -326,7 +349,10 @@ pub fn Driver.step(edit self) -> Report uses board.Board {
   needs_flash = @filter.is_set_for_night()
   orders = @camera.advance(Situation { now, status, is_hinted, needs_flash }, @settings)
   @filter.advance(now, not is_hinted and not @camera.is_occupied(), @settings)
-  if orders.trigger is not none { @triggered_at = proof_only(now) }
+  report = Report { trigger: orders.trigger, picture: orders.finished }
+  @triggered_at = proof_only(if report.trigger is none { @triggered_at } else { now })
+  @silent_since =
+    proof_only(if @pins.is_camera_on and report.is_empty() { @silent_since } else { now })
   if is_disturbing(@filter, @camera) {
     @disturbed_at = now
     @detector = detector.restless_from(now)
@@ -342,7 +368,7 @@ pub fn Driver.step(edit self) -> Report uses board.Board {
   Board.set_pins(@pins)
   if orders.trigger is some(:shot(shot)) { Board.fire_shutter(shot.has_flash) }
   if orders.write is some(shot) { Board.start_write(shot) }
-  Report { trigger: orders.trigger, picture: orders.finished }
+  report
 }
 
 // The confirmed animal that a step has just reported, or that's still waiting after it.
@@ -361,6 +387,41 @@ spec fn Driver.thresholds_with(self, background: Background) -> Thresholds {
 
 spec fn Driver.is_flash_ready(self, status: Status) -> Bool {
   status.is_flash_charged or not @filter.is_set_for_night()
+}
+
+spec fn Report.is_empty(self) -> Bool { @trigger is none and @picture is none }
+
+// A hint may come as the camera stops lingering, last two gaps, be confirmed by a wake that's up to
+// a gap late, and then wait for the camera. Or an exposure and its write may each take all of their
+// time.
+spec fn longest_silence(settings: Settings) -> Duration {
+  max(
+    settings.linger + settings.max_gap * 3 + settings.max_gap * settings.gaps_in_frame,
+    settings.picture_timeout * 2,
+  )
+}
+
+// Each stage that holds the camera on began in time, and hasn't outlasted its own limit.
+spec fn Driver.is_on_schedule(self) -> Bool {
+  now = @account.elapsed
+  timeout = @settings.picture_timeout
+  latest_hint = @silent_since + @settings.linger + @longest_step
+  latest_confirmation = latest_hint + @settings.max_gap * 3
+  is_stage_in_time = match @camera.work {
+    :exposing(shot) => 0s <= shot.at <= @silent_since and now <= shot.at + timeout
+    :writing(_, since) =>
+      0s <= since <= @silent_since + timeout + @longest_step and now <= since + timeout
+    :idle if @camera.waiting is some(evidence) =>
+      evidence.second.at <= latest_confirmation and not has_left(evidence, now, @settings)
+    :idle if @detector is :following(pulse) => pulse.hinted_at <= latest_hint
+    :idle => now <= @silent_since + @settings.linger
+  }
+
+  0s <= @silent_since <= now
+    and @longest_step >= 0s
+    and if @camera.is_powered { is_stage_in_time } else { @camera.work is :idle }
+    and if @detector is :following(pulse) { 0s <= now - pulse.hinted_at <= @settings.max_gap * 2 }
+    and if not @camera.is_occupied() and @camera.last_occupied is some(at) { at <= @silent_since }
 }
 
 spec fn can_write(status: Status) -> Bool {

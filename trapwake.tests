@@ -179,3 +179,20 @@ test "a shot's evidence has the thresholds that confirmed it, though they've mov
   [:shot(shot)] = driver.hold(0, 1ms) else panic("there was no shot")
   expect shot.evidence.thresholds == confirmed_by and shot.evidence.air == 100
 }
+
+test "the slowest animal and a dead camera keep it on for 14 seconds between reports" {
+  var driver = settled()
+  Board.status.camera = :busy
+  expect driver.swing() + driver.hold(0, 220ms) == []
+  expect driver.hold(0, 1ms) is [:miss(_)]
+  reported_at = driver.now()
+  camera_before = driver.account.camera
+
+  // The next hint comes as the camera's lingering ends, and peaks as late as it can.
+  expect driver.hold(0, 1950ms) == []
+  for step in 0..=300 { expect driver.hold(i16(600 + step), 1ms) == [] }
+  expect driver.hold(0, 2990ms) + driver.hold(-900, 1ms) == []
+  [:miss(miss)] = driver.hold(0, 7s) else panic("there was no miss")
+  expect miss.at - reported_at == 14s + 10ms
+  expect driver.account.camera - camera_before == driver.now() - reported_at
+}

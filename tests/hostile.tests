@@ -1,7 +1,7 @@
 // The driver on a board that answers at random. The rules are then checked the slow and obvious
 // way, on the record of all that happened, without using any of the driver's own state.
 import random
-import trapwake { Bounds, Driver, Level, Reading, Settings, Shot, Span }
+import trapwake { Bounds, Driver, Level, Miss, Reading, Settings, Shot, Span }
 import trapwake/board { Board, CameraState, CardState, Climate, Pins, Status }
 
 // One wake, as the board saw it.
@@ -83,6 +83,7 @@ test "the rules hold whatever the board says" (seed: u64, settle_ms: u8, is_narr
   settings = Settings { bounds, settle: 4ms * settle_ms }
   var driver = Driver(settings), board = Hostile { dice: random.new(seed) }
   var shots = List<Shot>(), finished = List<Shot>()
+  var was_camera_on = false, silent_since = 0s, triggered_at = 0s
   for _ in 0..1500 {
     report = with Board = edit board { driver.step() }
     wake = board.wakes[board.wakes.size - 1]
@@ -95,6 +96,19 @@ test "the rules hold whatever the board says" (seed: u64, settle_ms: u8, is_narr
     } else {
       expect not wake.has_fired
     }
+
+    if report.trigger is some(:shot(Shot { evidence, .. }) | :miss(Miss { evidence, .. })) {
+      expect evidence.hinted_at > triggered_at
+      triggered_at = wake.at
+    }
+
+    // No step of this board takes more than 5 s.
+    if report.trigger is not none or report.picture is not none or not was_camera_on {
+      silent_since = wake.at
+    }
+
+    was_camera_on = wake.pins.is_camera_on
+    if was_camera_on { expect wake.at - silent_since <= 17s + 5s }
 
     if wake.pins.is_charger_on {
       expect wake.pins.is_camera_on and wake.status.card is not :busy and not wake.has_started_write
