@@ -328,6 +328,13 @@ pub fn Driver.step(edit self) -> Report uses board.Board {
     limit >= 10ms and if (old self).is_idle() { limit == 1s and threshold is not none }
   }
 
+  // It only wakes every 10 ms while there's work in hand, and then it always does.
+  claim before Board.sleep(limit, threshold) {
+    (limit == 10ms) == (old self).has_work()
+      and if not (old self).has_work() { limit >= 50ms }
+      and (threshold is not none) == (old @detector is :quiet)
+  }
+
   // The comparator is set to the hint threshold, and never outside the owner's bounds.
   claim before Board.sleep(_, threshold) {
     if threshold is some(level) {
@@ -430,6 +437,14 @@ spec fn can_write(status: Status) -> Bool {
 
 spec fn has_hung(report: Report) -> Bool {
   report.picture is some(picture) and picture.fate is :camera_stuck | :card_stuck
+}
+
+spec fn Driver.has_work(self) -> Bool {
+  @detector is :following(_)
+    or @camera.waiting is not none
+    or @camera.work is not :idle
+    or @pins.is_charger_on
+    or @pins.motor is not :off
 }
 
 spec fn Driver.is_idle(self) -> Bool {

@@ -196,3 +196,28 @@ test "the slowest animal and a dead camera keep it on for 14 seconds between rep
   expect miss.at - reported_at == 14s + 10ms
   expect driver.account.camera - camera_before == driver.now() - reported_at
 }
+
+// The limit of each sleep in the next while.
+fn Driver.sleeps(edit self, signal: i16, time: Duration) -> List<Span> {
+  before = Board.sleep.calls.size
+  _ = @hold(signal, time)
+  Board.sleep.calls[before..].map(call => call.args.limit)
+}
+
+test "the driver looks every 10 ms while the flash recharges, and every 50 ms as the camera lingers" {
+  var driver = settled()
+  _ = driver.swing()
+  Board.status.is_flash_charged = false
+  _ = driver.hold(0, 20ms)
+  expect driver.pins.is_charger_on and driver.sleeps(0, 500ms) == List.filled(50, 10ms)
+
+  Board.status.is_flash_charged = true
+  expect driver.sleeps(0, 1010ms) == [10ms] + List.filled(20, 50ms)
+  expect driver.pins == Pins { is_camera_on: true }
+}
+
+test "a stuck sensor wakes the processor twenty times a second" {
+  var driver = settled()
+  _ = driver.hold(32_767, 5s)
+  expect driver.sleeps(32_767, 10s) == List.filled(200, 50ms)
+}
