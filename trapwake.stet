@@ -286,6 +286,17 @@ pub fn Driver.step(edit self) -> Report uses board.Board {
     old @triggered_at < evidence.first.at <= evidence.second.at <= @now()
   }
 
+  // The climate is read every ten seconds, but never while the flash may be firing.
+  claim before Board.read_climate() {
+    Board.fire_shutter never called and not (old @camera.work is :exposing(shot) and shot.has_flash)
+  }
+
+  claim if @now() >= old @next_climate and not (old @camera).is_flashing() {
+    Board.read_climate.calls.size == 1 and @next_climate == @now() + 10s
+  } else {
+    Board.read_climate never called and @next_climate == old @next_climate
+  }
+
   // Every flash and every run of the motor is remembered, up to the end of its last wake, and a
   // shot's pulses come after the sensor has settled from them.
   claim @disturbed_at >= old @disturbed_at

@@ -1,15 +1,16 @@
 import ./board { Climate }
 
-// A board whose readings are set by hand. Every sleep runs to its limit.
+// A board whose readings are set by hand. Every sleep runs to its limit, or to `longest_sleep`.
 shared type Bench {
   status: Status = Status { signal: 0, camera: :ready, card: :idle, is_flash_charged: true },
   climate: Climate = Climate { air: 100, lux: 0 },
   elapsed: Span = 0s,
+  longest_sleep: Span = 1s,
 }
 
 Bench is Board {
   fn lap(edit self) -> Span { replace(edit @elapsed, 0s) }
-  fn sleep(edit self, limit: Span, _threshold: Level?) { @elapsed += limit }
+  fn sleep(edit self, limit: Span, _threshold: Level?) { @elapsed += min(limit, @longest_sleep) }
   fn read(self) -> Status { @status }
   fn read_climate(self) -> Climate { @climate }
   fn set_pins(self, _pins: Pins) {}
@@ -220,4 +221,38 @@ test "a stuck sensor wakes the processor twenty times a second" {
   var driver = settled()
   _ = driver.hold(32_767, 5s)
   expect driver.sleeps(32_767, 10s) == List.filled(200, 50ms)
+}
+
+test "the climate is read every ten seconds, however often the processor wakes" {
+  var driver = settled()
+  Board.longest_sleep = each(1s, 100ms)
+  before = Board.read_climate.calls.size
+  _ = driver.hold(0, 10m)
+  expect Board.read_climate.calls.size - before == 60
+}
+
+test "the flash isn't taken for daylight" {
+  var driver = settled()
+  _ = driver.hold(0, 5s)
+  expect driver.swing() is [:shot(Shot { has_flash: true, .. })] and driver.now() < 10s
+
+  // The exposure lasts past the time for the next reading.
+  Board.status.camera = :busy
+  Board.climate.lux = 50_000
+  _ = driver.hold(0, 2s)
+  Board.status.camera = :has_picture
+  Board.climate.lux = 0
+  _ = driver.hold(0, 3s)
+  expect Board.set_pins.calls.all(call => call.args.pins.motor is not :to_day)
+}
+
+test "the background halves in about three minutes, however often the processor wakes" {
+  var driver = settled()
+  _ = driver.hold(150, 1ms) + driver.hold(0, 1ms)
+  Board.longest_sleep = each(1s, 999ms, 100ms, 10ms)
+  _ = driver.hold(0, 150s)
+  expect driver.background.strength() > 75
+
+  _ = driver.hold(0, 30s)
+  expect driver.background.strength() < 75
 }
