@@ -6,7 +6,7 @@ must only panic explicitly
 
 import ./board { Board, Pins, Status }
 import ./core/camera { Camera, Situation, has_left }
-import ./core/detector { Detector, completes_pair, is_confirmation }
+import ./core/detector { Detector, Unrest, completes_pair, is_confirmation }
 import ./core/energy
 import ./core/filter { Filter }
 import ./core/settings
@@ -190,21 +190,33 @@ pub fn Driver.step(edit self) -> Report uses board.Board {
   claim every Board.read_climate() returned climate { @air == climate.air }
   claim Board.read_climate called or @air == old @air
 
-  // A quiet driver takes every hint and nothing less, and never passes over a matching second
-  // pulse.
-  claim last Board.read returned status and match old @detector {
-    :quiet => (@detector is :following(_))
-      == (Int(status.signal).abs() >= @thresholds_with(old @background).hint)
-    :following(pulse) => if completes_pair(
-      pulse.peak,
-      Reading { at: @now(), signal: status.signal },
-      @thresholds_with(old @background),
-      @settings,
-    ) {
-      @animal(result) is some(evidence) and evidence.first == pulse.peak
+  // A quiet driver takes every hint and nothing less.
+  claim last Board.read returned status
+    and if old @detector is :quiet {
+      (@detector is :following(_)) == is_hint(status, @thresholds_with(old @background))
     }
-    :restless(_) => true
-  }
+
+  // It never passes over a matching second pulse.
+  claim last Board.read returned status
+    and if old @detector is :following(pulse) {
+      reading = Reading { at: @now(), signal: status.signal }
+      if completes_pair(pulse.peak, reading, @thresholds_with(old @background), @settings) {
+        @animal(result) is some(evidence) and evidence.first == pulse.peak
+      }
+    }
+
+  // Once the sensor has settled and no animal is waiting, it's quiet again after half a second of
+  // calm, or at the first dip after ten seconds.
+  claim last Board.read returned status
+    and if old @detector is :restless(unrest) and old @camera.waiting is none and @is_settled() {
+      if is_hint(status, @thresholds_with(old @background)) {
+        @detector == :restless(Unrest { ..unrest, last_movement: @now() })
+      } else if @now() - unrest.last_movement >= 500ms or @now() - unrest.since >= 10s {
+        @detector is :quiet
+      } else {
+        @detector == old @detector
+      }
+    }
 
   // The camera is on for any hint, animal or picture, unless it has just hung. The flash charges
   // whenever it's needed and the card allows.
@@ -401,6 +413,12 @@ spec fn Driver.animal(self, report: Report) -> Evidence? {
 // The thresholds that a wake's reading is judged by, before it has moved the background.
 spec fn Driver.thresholds_with(self, background: Background) -> Thresholds {
   tuner.thresholds(@settings, @air, background.strength())
+}
+
+spec fn Driver.is_settled(self) -> Bool { @now() - @disturbed_at > @settings.settle }
+
+spec fn is_hint(status: Status, thresholds: Thresholds) -> Bool {
+  Int(status.signal).abs() >= thresholds.hint
 }
 
 spec fn Driver.is_flash_ready(self, status: Status) -> Bool {

@@ -36,8 +36,8 @@ fn Driver.swing(edit self) -> List<Trigger> {
   @hold(900, 1ms) + @hold(900, 100ms) + @hold(-900, 1ms)
 }
 
-fn settled() -> Driver {
-  var driver = Driver()
+fn settled(settings: Settings = Settings {}) -> Driver {
+  var driver = Driver(settings)
   _ = driver.hold(0, 3s)
   driver
 }
@@ -255,4 +255,59 @@ test "the background halves in about three minutes, however often the processor 
 
   _ = driver.hold(0, 30s)
   expect driver.background.strength() < 75
+}
+
+test "four lone pulses leave the thresholds alone, and the fifth raises them" {
+  var driver = settled()
+  for count in 1..=5 {
+    expect driver.hold(900, 1ms) + driver.hold(0, 4s) == []
+    expect (driver.thresholds() == Thresholds { hint: 80, confirm: 160 }) == (count < 5)
+  }
+}
+
+test "a camera that hung stays off, and doesn't linger" {
+  var driver = settled()
+  _ = driver.swing()
+  Board.status.camera = :busy
+  while driver.step().picture is none {}
+
+  before = driver.account.camera
+  _ = driver.hold(0, 5s)
+  expect driver.account.camera == before
+}
+
+test "the owner's coat temperature and sensitivity set the thresholds and the direction" {
+  var driver = settled(Settings { coat_temperature: 0, counts_per_degree: 20 })
+  expect driver.thresholds() == Thresholds { hint: 100, confirm: 200 }
+  [:shot(shot)] = driver.swing() else panic("there was no shot")
+  expect shot.evidence.direction == :right_to_left
+}
+
+test "the owner's light levels and travel time move the filter" {
+  Board.climate.lux = 99
+  var driver = settled(Settings { dusk_lux: 100, dawn_lux: 200, filter_travel: 350ms })
+  expect driver.filter.is_set_for_night() and driver.account.motor == 350ms
+
+  Board.climate.lux = 200
+  _ = driver.hold(0, 12s)
+  expect driver.filter.is_set_for_night()
+
+  Board.climate.lux = 201
+  _ = driver.hold(0, 12s)
+  expect not driver.filter.is_set_for_night() and driver.account.motor == 700ms
+}
+
+test "the owner's longest gap sets how long a hint lasts, and when movement becomes background" {
+  var driver = settled(Settings { max_gap: 5s })
+  for step in 0..1000 { _ = driver.hold(i16(200 + step), 1ms) }
+  expect driver.pins.is_camera_on
+
+  _ = driver.hold(1500, 20ms)
+  expect not driver.pins.is_camera_on
+
+  _ = driver.hold(1500, 5s)
+  expect driver.thresholds().hint == 80
+
+  _ = driver.hold(1500, 1ms)
+  expect driver.thresholds().hint == 2000
 }
