@@ -323,6 +323,13 @@ pub fn Driver.step(edit self) -> Report uses board.Board {
     shot.evidence.first.at - old @disturbed_at > @settings.settle and old @disturbed_at < old @now()
   }
 
+  // Nothing else counts as a disturbance, or the trap could stay deaf for good.
+  claim if not is_disturbing(old @filter, old @camera) and not is_disturbing(@filter, @camera) {
+    Board.lap.calls[0].result is some(awake)
+      and @disturbed_at
+        == old @disturbed_at + if old @disturbed_at == old @now() { awake } else { 0s }
+  }
+
   // The charger is never on while the card is busy, and a write never starts while it's on.
   claim Board.set_pins.calls.size == 1
   claim before Board.set_pins(pins) {
