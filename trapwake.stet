@@ -4,6 +4,8 @@ pub module
 
 must only panic explicitly
 
+part terms
+
 import ./board { Board, Pins, Status }
 import ./core/camera { Camera, Situation, has_left }
 import ./core/detector { Detector, Unrest, completes_pair, is_confirmation }
@@ -151,6 +153,8 @@ pub fn Driver.step(edit self) -> Report uses board.Board {
   claim before Board.read() { Board.lap.calls.size == 2 and Board.read never called }
   claim before Board.set_pins(_) { Board.read called }
 
+  // Rule 1 of NOTES.md: no picture without a confirmation and a ready camera.
+  //
   // The shutter fires only for a reported shot, and only if the camera and any flash are ready.
   claim Board.fire_shutter.calls.size == if result.trigger is some(:shot(_)) { 1 } else { 0 }
   claim every Board.fire_shutter(has_flash) returned _ {
@@ -190,6 +194,73 @@ pub fn Driver.step(edit self) -> Report uses board.Board {
   claim every Board.read_climate() returned climate { @air == climate.air }
   claim Board.read_climate called or @air == old @air
 
+  // No pulse makes two triggers, since each trigger's pulses come after the trigger before it.
+  claim @triggered_at == if result.trigger is none { old @triggered_at } else { @now() }
+  claim if @animal(result) is some(evidence) {
+    old @triggered_at < evidence.first.at <= evidence.second.at <= @now()
+  }
+
+  // Rule 2: the trap's own flash and motor never cause a picture.
+  //
+  // Every flash and every run of the motor is remembered, up to the end of its last wake, and a
+  // shot's pulses come after the sensor has settled from them.
+  claim @disturbed_at >= old @disturbed_at
+  claim every Board.fire_shutter(has_flash) returned _ { not has_flash or @disturbed_at == @now() }
+  claim every Board.set_pins(pins) returned _ { pins == @pins }
+  claim if @pins.motor is not :off or old @pins.motor is not :off { @disturbed_at == @now() }
+  claim if old @disturbed_at == old @now() {
+    Board.lap.calls[0].result is some(awake) and @disturbed_at >= old @now() + awake
+  }
+
+  claim if result.trigger is some(:shot(shot)) {
+    shot.evidence.first.at - old @disturbed_at > @settings.settle and old @disturbed_at < old @now()
+  }
+
+  // Nothing else counts as a disturbance, or the trap could stay deaf for good.
+  claim if not is_disturbing(old @filter, old @camera) and not is_disturbing(@filter, @camera) {
+    Board.lap.calls[0].result is some(awake)
+      and @disturbed_at
+        == old @disturbed_at + if old @disturbed_at == old @now() { awake } else { 0s }
+  }
+
+  // The climate is read every ten seconds, but never while the flash may be firing.
+  claim before Board.read_climate() {
+    Board.fire_shutter never called and not (old @camera.work is :exposing(shot) and shot.has_flash)
+  }
+
+  claim if @now() >= old @next_climate and not (old @camera).is_flashing() {
+    Board.read_climate.calls.size == 1 and @next_climate == @now() + 10s
+  } else {
+    Board.read_climate never called and @next_climate == old @next_climate
+  }
+
+  // Rule 3: the flash never charges during a write.
+  //
+  // The charger is never on while the card is busy, and a write never starts while it's on.
+  claim Board.set_pins.calls.size == 1
+  claim before Board.set_pins(pins) {
+    not pins.is_charger_on
+      or (Board.start_write never called
+        and last Board.read returned status
+        and status.card is not :busy)
+  }
+
+  claim before Board.start_write(_) {
+    last Board.set_pins(pins) returned _ and not pins.is_charger_on
+  }
+
+  // Rule 4: the thresholds stay in bounds. `thresholds` has the other half of it.
+  //
+  // The comparator is set to the hint threshold, and never outside the owner's bounds.
+  claim before Board.sleep(_, threshold) {
+    if threshold is some(level) {
+      level == (old self).thresholds().hint
+        and old @settings.bounds.lowest <= level <= old @settings.bounds.highest
+    }
+  }
+
+  // Rule 5: an animal is photographed as soon as it can be, or the owner is told why not.
+  //
   // A quiet driver takes every hint and nothing less.
   claim last Board.read returned status
     and if old @detector is :quiet {
@@ -292,57 +363,8 @@ pub fn Driver.step(edit self) -> Report uses board.Board {
 
   claim if has_hung(result) { not @pins.is_camera_on }
 
-  // No pulse makes two triggers, since each trigger's pulses come after the trigger before it.
-  claim @triggered_at == if result.trigger is none { old @triggered_at } else { @now() }
-  claim if @animal(result) is some(evidence) {
-    old @triggered_at < evidence.first.at <= evidence.second.at <= @now()
-  }
-
-  // The climate is read every ten seconds, but never while the flash may be firing.
-  claim before Board.read_climate() {
-    Board.fire_shutter never called and not (old @camera.work is :exposing(shot) and shot.has_flash)
-  }
-
-  claim if @now() >= old @next_climate and not (old @camera).is_flashing() {
-    Board.read_climate.calls.size == 1 and @next_climate == @now() + 10s
-  } else {
-    Board.read_climate never called and @next_climate == old @next_climate
-  }
-
-  // Every flash and every run of the motor is remembered, up to the end of its last wake, and a
-  // shot's pulses come after the sensor has settled from them.
-  claim @disturbed_at >= old @disturbed_at
-  claim every Board.fire_shutter(has_flash) returned _ { not has_flash or @disturbed_at == @now() }
-  claim every Board.set_pins(pins) returned _ { pins == @pins }
-  claim if @pins.motor is not :off or old @pins.motor is not :off { @disturbed_at == @now() }
-  claim if old @disturbed_at == old @now() {
-    Board.lap.calls[0].result is some(awake) and @disturbed_at >= old @now() + awake
-  }
-
-  claim if result.trigger is some(:shot(shot)) {
-    shot.evidence.first.at - old @disturbed_at > @settings.settle and old @disturbed_at < old @now()
-  }
-
-  // Nothing else counts as a disturbance, or the trap could stay deaf for good.
-  claim if not is_disturbing(old @filter, old @camera) and not is_disturbing(@filter, @camera) {
-    Board.lap.calls[0].result is some(awake)
-      and @disturbed_at
-        == old @disturbed_at + if old @disturbed_at == old @now() { awake } else { 0s }
-  }
-
-  // The charger is never on while the card is busy, and a write never starts while it's on.
-  claim Board.set_pins.calls.size == 1
-  claim before Board.set_pins(pins) {
-    not pins.is_charger_on
-      or (Board.start_write never called
-        and last Board.read returned status
-        and status.card is not :busy)
-  }
-
-  claim before Board.start_write(_) {
-    last Board.set_pins(pins) returned _ and not pins.is_charger_on
-  }
-
+  // Rule 6: the processor sleeps, and nothing that's broken keeps the camera or the charger on.
+  //
   // Whatever is broken, the camera is never on for long without a report, and the charger is only
   // on when the camera is.
   claim @longest_step == max(old @longest_step, @now() - old @now())
@@ -358,19 +380,11 @@ pub fn Driver.step(edit self) -> Report uses board.Board {
     limit >= 10ms and if (old self).is_idle() { limit == 1s and threshold is not none }
   }
 
-  // It only wakes every 10 ms while there's work in hand, and then it always does.
+  // It sleeps for 10 ms exactly when there's work in hand, and otherwise for 50 ms or more.
   claim before Board.sleep(limit, threshold) {
     (limit == 10ms) == (old self).has_work()
       and if not (old self).has_work() { limit >= 50ms }
       and (threshold is not none) == (old @detector is :quiet)
-  }
-
-  // The comparator is set to the hint threshold, and never outside the owner's bounds.
-  claim before Board.sleep(_, threshold) {
-    if threshold is some(level) {
-      level == (old self).thresholds().hint
-        and old @settings.bounds.lowest <= level <= old @settings.bounds.highest
-    }
   }
 
   spec previous_wake = @now()
@@ -406,85 +420,6 @@ pub fn Driver.step(edit self) -> Report uses board.Board {
   if orders.trigger is some(:shot(shot)) { Board.fire_shutter(shot.has_flash) }
   if orders.write is some(shot) { Board.start_write(shot) }
   report
-}
-
-// The confirmed animal that a step has just reported, or that's still waiting after it.
-spec fn Driver.animal(self, report: Report) -> Evidence? {
-  match report.trigger {
-    some(:shot(shot)) => shot.evidence
-    some(:miss(miss)) => miss.evidence
-    none => @camera.waiting
-  }
-}
-
-// The thresholds that a wake's reading is judged by, before it has moved the background.
-spec fn Driver.thresholds_with(self, background: Background) -> Thresholds {
-  tuner.thresholds(@settings, @air, background.strength())
-}
-
-spec fn Driver.is_settled(self) -> Bool { @now() - @disturbed_at > @settings.settle }
-
-spec fn is_hint(status: Status, thresholds: Thresholds) -> Bool {
-  Int(status.signal).abs() >= thresholds.hint
-}
-
-spec fn Driver.is_flash_ready(self, status: Status) -> Bool {
-  status.is_flash_charged or not @filter.is_set_for_night()
-}
-
-spec fn Report.is_empty(self) -> Bool { @trigger is none and @picture is none }
-
-// A hint may come as the camera stops lingering, last two gaps, be confirmed by a wake that's up to
-// a gap late, and then wait for the camera. Or an exposure and its write may each take all of their
-// time.
-spec fn longest_silence(settings: Settings) -> Duration {
-  max(
-    settings.linger + settings.max_gap * 3 + settings.max_gap * settings.gaps_in_frame,
-    settings.picture_timeout * 2,
-  )
-}
-
-// Each stage that holds the camera on began in time, and hasn't outlasted its own limit.
-spec fn Driver.is_on_schedule(self) -> Bool {
-  now = @account.elapsed
-  timeout = @settings.picture_timeout
-  latest_hint = @silent_since + @settings.linger + @longest_step
-  latest_confirmation = latest_hint + @settings.max_gap * 3
-  is_stage_in_time = match @camera.work {
-    :exposing(shot) => 0s <= shot.at <= @silent_since and now <= shot.at + timeout
-    :writing(_, since) =>
-      0s <= since <= @silent_since + timeout + @longest_step and now <= since + timeout
-    :idle if @camera.waiting is some(evidence) =>
-      evidence.second.at <= latest_confirmation and not has_left(evidence, now, @settings)
-    :idle if @detector is :following(pulse) => pulse.hinted_at <= latest_hint
-    :idle => now <= @silent_since + @settings.linger
-  }
-
-  0s <= @silent_since <= now
-    and @longest_step >= 0s
-    and if @camera.is_powered { is_stage_in_time } else { @camera.work is :idle }
-    and if @detector is :following(pulse) { 0s <= now - pulse.hinted_at <= @settings.max_gap * 2 }
-    and if not @camera.is_occupied() and @camera.last_occupied is some(at) { at <= @silent_since }
-}
-
-spec fn can_write(status: Status) -> Bool {
-  status.camera is :has_picture and status.card is not :busy
-}
-
-spec fn has_hung(report: Report) -> Bool {
-  report.picture is some(picture) and picture.fate is :camera_stuck | :card_stuck
-}
-
-spec fn Driver.has_work(self) -> Bool {
-  @detector is :following(_)
-    or @camera.waiting is not none
-    or @camera.work is not :idle
-    or @pins.is_charger_on
-    or @pins.motor is not :off
-}
-
-spec fn Driver.is_idle(self) -> Bool {
-  @detector is :quiet and @pins == Pins {} and not @camera.is_powered and not @camera.is_occupied()
 }
 
 fn is_disturbing(filter: Filter, camera: Camera) -> Bool {

@@ -1,0 +1,82 @@
+// The terms that the driver's claims are stated in. None of this is built.
+
+part of trapwake
+
+// The confirmed animal that a step has just reported, or that's still waiting after it.
+spec fn Driver.animal(self, report: Report) -> Evidence? {
+  match report.trigger {
+    some(:shot(shot)) => shot.evidence
+    some(:miss(miss)) => miss.evidence
+    none => @camera.waiting
+  }
+}
+
+// The thresholds that a wake's reading is judged by, before it has moved the background.
+spec fn Driver.thresholds_with(self, background: Background) -> Thresholds {
+  tuner.thresholds(@settings, @air, background.strength())
+}
+
+spec fn Driver.is_settled(self) -> Bool { @now() - @disturbed_at > @settings.settle }
+
+spec fn is_hint(status: Status, thresholds: Thresholds) -> Bool {
+  Int(status.signal).abs() >= thresholds.hint
+}
+
+spec fn Driver.is_flash_ready(self, status: Status) -> Bool {
+  status.is_flash_charged or not @filter.is_set_for_night()
+}
+
+spec fn Report.is_empty(self) -> Bool { @trigger is none and @picture is none }
+
+// A hint may come as the camera stops lingering, last two gaps, be confirmed by a wake that's up to
+// a gap late, and then wait for the camera. Or an exposure and its write may each take all of their
+// time.
+spec fn longest_silence(settings: Settings) -> Duration {
+  max(
+    settings.linger + settings.max_gap * 3 + settings.max_gap * settings.gaps_in_frame,
+    settings.picture_timeout * 2,
+  )
+}
+
+// Each stage that holds the camera on began in time, and hasn't outlasted its own limit.
+spec fn Driver.is_on_schedule(self) -> Bool {
+  now = @account.elapsed
+  timeout = @settings.picture_timeout
+  latest_hint = @silent_since + @settings.linger + @longest_step
+  latest_confirmation = latest_hint + @settings.max_gap * 3
+  is_stage_in_time = match @camera.work {
+    :exposing(shot) => 0s <= shot.at <= @silent_since and now <= shot.at + timeout
+    :writing(_, since) =>
+      0s <= since <= @silent_since + timeout + @longest_step and now <= since + timeout
+    :idle if @camera.waiting is some(evidence) =>
+      evidence.second.at <= latest_confirmation and not has_left(evidence, now, @settings)
+    :idle if @detector is :following(pulse) => pulse.hinted_at <= latest_hint
+    :idle => now <= @silent_since + @settings.linger
+  }
+
+  0s <= @silent_since <= now
+    and @longest_step >= 0s
+    and if @camera.is_powered { is_stage_in_time } else { @camera.work is :idle }
+    and if @detector is :following(pulse) { 0s <= now - pulse.hinted_at <= @settings.max_gap * 2 }
+    and if not @camera.is_occupied() and @camera.last_occupied is some(at) { at <= @silent_since }
+}
+
+spec fn can_write(status: Status) -> Bool {
+  status.camera is :has_picture and status.card is not :busy
+}
+
+spec fn has_hung(report: Report) -> Bool {
+  report.picture is some(picture) and picture.fate is :camera_stuck | :card_stuck
+}
+
+spec fn Driver.has_work(self) -> Bool {
+  @detector is :following(_)
+    or @camera.waiting is not none
+    or @camera.work is not :idle
+    or @pins.is_charger_on
+    or @pins.motor is not :off
+}
+
+spec fn Driver.is_idle(self) -> Bool {
+  @detector is :quiet and @pins == Pins {} and not @camera.is_powered and not @camera.is_occupied()
+}
