@@ -426,7 +426,8 @@ fn is_disturbing(filter: Filter, camera: Camera) -> Bool {
   filter.motor is not :off or camera.is_flashing()
 }
 
-fn Driver.sleep(edit self) {
+// Left as a call, this adds a tenth to the time of a step.
+inline fn Driver.sleep(edit self) {
   // Unless the signal is quiet, it may well be over the threshold, and there'd be no sleep at all.
   threshold: Level? = if @detector is :quiet { @thresholds().hint } else { none }
   awake = Board.lap()
