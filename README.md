@@ -44,24 +44,40 @@ For a board of your own, provide the seven operations in [board.stet](board.stet
 It prints each trigger in a simulated meadow with its evidence, then the energy account, and then a comparison. This is for 60 days:
 
     Tuned thresholds: 658 of 720 animals, 0 empty pictures, 475 days on four AA cells
-    Fixed thresholds: 685 of 720 animals, 54,455 empty pictures, 21 days on four AA cells
+    Fixed thresholds: 685 of 720 animals, 54,453 empty pictures, 21 days on four AA cells
 
-The processor sleeps 99.99% of that time. A step takes about 7 ns on a desktop processor, apart from the board's own work. These figures come from the simulation, and the driver hasn't met a real sensor.
+The processor sleeps 99.99% of that time. A step takes 10 to 15 ns on a desktop processor, with a board that does no work. These figures come from the simulation, and the driver hasn't met a real sensor.
 
 ## What's proved
-These hold for any settings, and whatever the board answers:
-- The shutter fires only when the board has just said that the camera, and the flash if it's used, is ready. It fires only for two readings that the board really gave, on opposite sides of zero, within the allowed gap, and both as large as the confirm threshold in the shot's evidence, which is within the owner's bounds.
-- Both of those readings come more than `settle` after the last wake at which the driver fired the flash or had the motor on. That's by the driver's clock, and that it keeps the board's time is only tested.
-- The charger is on only if the card has just read as not busy and no write has started since. It's switched off before a write starts.
-- Both thresholds, and the comparator, stay within the owner's bounds. More background movement never lowers a threshold, and air that's nearer the coat's temperature never raises one.
-- Every step asks to sleep for at least 10 ms, and for a second when there's nothing to do. It ends if the board's operations do, and no sum or conversion in it can overflow.
+These are proved of `Driver.step`, for any settings and whatever the board answers. The numbers are those of the rules in [NOTES.md](NOTES.md).
 
-These are proved of the parts, and the way that the driver joins them is only tested:
-- A quiet detector takes every hint, and never passes over a matching second pulse.
-- A hint starts an idle camera, and the charger if the flash needs it.
-- A confirmed animal is shot at the first wake that finds the camera free and ready, or is reported as a miss once it has left the frame.
+1. **Confirmation.** The shutter fires only when the board has just said that the camera, and the flash if it's used, is ready. It fires only for two readings that the board really gave, on opposite sides of zero and within the allowed gap. Both are as large as the confirm threshold in the evidence, which is the one that was in force at the second reading. No pulse makes two shots or misses.
+2. **The trap's own noise.** Both readings come more than `settle` after the end of the last wake that fired the flash, or that ran or stopped the motor. The driver's clock is the sum of the board's laps. The light is never read between firing the flash and the end of that exposure.
+3. **The charger** is on only if the card has just read as not busy and no write has started since. It's switched off before a write starts.
+4. **The thresholds** stay within the owner's bounds, and the comparator is only ever set to the hint threshold. More background movement never lowers a threshold, and air that's nearer the coat's temperature never raises one.
+5. **No animal is dropped once it's confirmed.**
+   - It's shot at the first wake that finds the camera free and ready, and the flash charged if it's night. If it has left the frame by then, it's reported as a miss, with the true reason, and is never shot.
+   - A quiet driver takes every hint, and never passes over a second pulse that matches the first one's peak. Once the sensor has settled and no animal is waiting, half a second of calm makes it quiet again.
+   - The camera is on for every hint and waiting animal, except at the one wake that resets it after a hang. At night the flash charges too, whenever no picture is in hand and the card allows.
+   - Each picture is written at most once, as soon as the camera has it and the card is free. Its fate is reported once, and is what the board said or the part that timed out.
+6. **Nothing stays on.**
+   - One hint lasts for at most twice `max_gap`. The camera is never on for more than 17 s, plus the longest step so far, without a shot, a miss or a picture's fate being reported. That's with the default settings, and `longest_silence` in [terms.stet](terms.stet) has the formula. The charger is on only while the camera is.
+   - Every step asks to sleep: for 10 ms while there's work in hand, for a second when there's nothing to do, and otherwise for at least 50 ms. It ends if the board's operations do, and no sum or conversion in it can overflow.
+
+### Where the proofs stop
+- They're about the driver's calls to the board. They take it that the laps and the status are true, that the pins are obeyed, and that your sensor stops ringing within `settle`.
+- A reading and a shot are dated by the start of their wake. "Left the frame" means `gaps_in_frame` gaps after the confirmation, by that clock.
+- Rule 6 limits each spell that the camera is on, and not how often a new hint starts another. Pulses that keep beating the upper bound can have it on most of the time (see the open question in NOTES.md). A comparator that keeps tripping can cut every quiet sleep short.
+- Rule 5 starts at a confirmation. Whether an animal gets that far is only tested.
 
 ## What's only tested
-On the simulated board: telling animals from grass and glints, the direction, the filter at dusk and dawn, getting over six kinds of hardware fault with nothing left on, the share of time asleep, and the energy account, against the board's own meter. On a board that answers at random: that one pair of pulses never makes two pictures, and that each picture's fate is reported once.
+On simulated boards:
+- Following a pulse to its peak, telling animals from grass and glints, and the direction.
+- The thresholds' values, what's learned as background, and how fast that fades.
+- The filter at dusk and dawn, and how long its motor runs.
+- Getting over six kinds of hardware fault, and that a sensor that drifts or crackles stops starting the camera.
+- The share of time asleep, and the energy account, against the board's own meter.
+
+A board that answers at random checks the main proved rules a second way, from its own record of what happened.
 
 Settings that contradict each other, such as a `min_gap` above `max_gap`, are caught at run time by a panic. `Bounds(lowest, highest)` fails instead, for numbers that come from outside.
