@@ -68,6 +68,7 @@ These are proved of `Driver.step`, for any settings and whatever the board answe
 - They're about the driver's calls to the board. They take it that the laps and the status are true, that the pins are obeyed, and that your sensor stops ringing within `settle`.
 - A reading and a shot are dated by the start of their wake. "Left the frame" means `gaps_in_frame` gaps after the confirmation, by that clock.
 - Rule 6 limits each spell that the camera is on, and not how often a new hint starts another. Pulses that keep beating the upper bound can have it on most of the time (see the open question in NOTES.md). A comparator that keeps tripping can cut every quiet sleep short.
+- Which way the thresholds move is proved of the tuner, and that a hint can't renew itself is proved of the detector. That the step doesn't undo those is only tested.
 - Rule 5 starts at a confirmation. Whether an animal gets that far is only tested.
 
 ## What's only tested
