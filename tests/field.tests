@@ -61,6 +61,13 @@ test "an animal that outruns the camera is a miss, and the one behind it finds t
   expect trial.misses() == [:camera_not_ready] and trial.subjects() == ["second"]
 }
 
+test "a deer that ambles past doesn't hide the fox that comes a minute later" {
+  visits = [Visit { at: 20s, name: "deer", size: 90.0, crossing: 8s }, Visit { at: 80s }]
+  var trial = Trial(Scene([day], visits))
+  trial.run_until(90s)
+  expect trial.subjects() == ["deer", "fox"]
+}
+
 test "a faint animal on a warm day is caught, though that signal would be ignored in a frost" {
   var warm = Trial(Scene([Weather { ..day, celsius: 27.0 }], [Visit { at: 20s, size: 20.0 }]))
   var frosty = Trial(Scene([Weather { ..day, celsius: 0.0 }], [Visit { at: 20s, size: 2.0 }]))
