@@ -68,6 +68,33 @@ test "a deer that ambles past doesn't hide the fox that comes a minute later" {
   expect trial.subjects() == ["deer", "fox"]
 }
 
+type Percent = Int where 0 <= it <= 100
+
+fn between(low: Duration, high: Duration, part: Percent) -> Duration {
+  low + (high - low) * part / 100
+}
+
+// From a hare to a deer.
+fn body_size(part: Percent) -> F64 { 20.0 + 0.7 * F64(part) }
+
+test "a lone animal never raises the thresholds" (
+  slowness: Percent,
+  size: Percent,
+  longest_gap: Percent,
+  is_from_left: Bool,
+  is_night: Bool,
+) {
+  // Its gap is a little over a quarter of its crossing, so the slowest are too slow to confirm.
+  max_gap = between(1s, 4s, longest_gap)
+  crossing = between(300ms, max_gap * 7 / 2, slowness)
+  visit = Visit { at: 10s, crossing, size: body_size(size), is_from_left }
+  var trial = Trial(Scene([if is_night { night } else { day }], [visit]), Settings { max_gap })
+  trial.run_until(9s)
+  before = trial.driver.thresholds()
+  trial.run_until(15s + crossing)
+  expect trial.driver.thresholds() == before
+}
+
 test "a faint animal on a warm day is caught, though that signal would be ignored in a frost" {
   var warm = Trial(Scene([Weather { ..day, celsius: 27.0 }], [Visit { at: 20s, size: 20.0 }]))
   var frosty = Trial(Scene([Weather { ..day, celsius: 0.0 }], [Visit { at: 20s, size: 2.0 }]))
