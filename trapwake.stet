@@ -8,7 +8,7 @@ part terms
 
 import ./board { Board, Pins, Status }
 import ./core/camera { Camera, Situation, has_left }
-import ./core/detector { Detector, Unrest, completes_pair, is_confirmation }
+import ./core/detector { Detector, completes_pair, is_confirmation }
 import ./core/energy
 import ./core/filter { Filter }
 import ./core/settings
@@ -281,7 +281,7 @@ pub fn Driver.step(edit self) -> Report uses board.Board {
   claim last Board.read returned status
     and if old @detector is :restless(unrest) and old @camera.waiting is none and @is_settled() {
       if is_hint(status, @thresholds_with(old @background)) {
-        @detector == :restless(Unrest { ..unrest, last_movement: @now() })
+        @detector is :restless(next) and next.since == unrest.since and next.last_movement == @now()
       } else if @now() - unrest.last_movement >= 500ms or @now() - unrest.since >= 10s {
         @detector is :quiet
       } else {

@@ -305,7 +305,7 @@ test "the owner's longest gap sets how long a hint lasts, and when movement beco
   _ = driver.hold(1500, 20ms)
   expect not driver.pins.is_camera_on
 
-  _ = driver.hold(1500, 5s)
+  _ = driver.hold(1500, 10s)
   expect driver.thresholds().hint == 80
 
   _ = driver.hold(1500, 1ms)

@@ -54,7 +54,10 @@ const calm_time = 500ms
 const longest_restlessness = 10s
 
 pub data Pulse { hinted_at: Duration, peak: Reading }
-pub data Unrest { since: Duration, last_movement: Duration }
+
+// Which sides of zero the signal has moved on. One pulse keeps to one side, and waving doesn't.
+pub type Sides = neither | above | below | both
+pub data Unrest { since: Duration, last_movement: Duration, sides: Sides = :neither }
 
 pub type Detector = quiet | following(Pulse) | restless(Unrest)
 
@@ -171,14 +174,17 @@ fn wait_for_calm(
     return (if is_over { :quiet } else { :restless(unrest) }, :nothing)
   }
 
-  // An animal's second pulse is over within the longest gap. What goes on moving is background.
-  finding: Finding = if lasted > settings.max_gap {
-    :background(reading.strength())
-  } else {
-    :nothing
-  }
+  // What goes on moving is background. But movement on one side may be the rest of an animal's
+  // second pulse, which takes up to a gap to rise and another to fall.
+  sides = unrest.sides.including(reading)
+  patience = if sides is :both { settings.max_gap } else { settings.max_gap * 2 }
+  finding: Finding = if lasted > patience { :background(reading.strength()) } else { :nothing }
+  (:restless(Unrest { ..unrest, last_movement: reading.at, sides }), finding)
+}
 
-  (:restless(Unrest { ..unrest, last_movement: reading.at }), finding)
+fn Sides.including(self, reading: Reading) -> Sides {
+  side: Sides = if reading.signal > 0 { :above } else { :below }
+  if self is :neither or self == side { side } else { :both }
 }
 
 // In air that's hotter than its coat an animal looks cold, so its pulses come the other way round.

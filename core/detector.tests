@@ -86,6 +86,12 @@ test "steady waving counts once, and is background after three seconds" {
   expect findings(waving(9)) is [:animal(_), :background(500)]
 }
 
+test "a second pulse that keeps to its side is only background after six seconds" {
+  side = each(i16(1), -1)
+  expect findings([500 * side] + List.filled(61, -500 * side)) is [:animal(_)]
+  expect findings([500 * side] + List.filled(62, -500 * side)) is [:animal(_), :background(500)]
+}
+
 test "waving that the thresholds can't rise above counts every ten seconds" {
   expect animals(waving(75)) == 3
 }
