@@ -124,6 +124,12 @@ test "a glint of sun starts the camera, but makes no picture" {
   expect trial.triggers == [] and trial.board.meter.camera > 0s
 }
 
+test "a fox that comes two seconds after a glint has faded is photographed" {
+  var trial = Trial(Scene([day], [Visit { at: 23s }], [Glint { at: 20s }]))
+  trial.run_until(30s)
+  expect trial.subjects() == ["fox"]
+}
+
 test "a ringing sensor makes no pictures, unless the settling time is set too short for it" {
   weather = [Weather { ..day, at: 20s }, Weather { ..night, at: 25s }]
   scene = Scene(weather, [Visit { at: 45s }])
