@@ -130,6 +130,26 @@ test "a fox that comes two seconds after a glint has faded is photographed" {
   expect trial.subjects() == ["fox"]
 }
 
+test "an animal is photographed however soon it follows the calm after a glint" (
+  delay: Percent,
+  slowness: Percent,
+  size: Percent,
+  is_from_left: Bool,
+  is_night: Bool,
+) {
+  // The glint is over at 11 s. NOTES.md has what a far brighter one or a slower animal can cost.
+  visit = Visit {
+    at: between(11.6s, 15s, delay),
+    crossing: between(1s, 4s, slowness),
+    size: 5.0 + body_size(size),
+    is_from_left,
+  }
+
+  var trial = Trial(Scene([if is_night { night } else { day }], [visit], [Glint { at: 10s }]))
+  trial.run_until(25s)
+  expect trial.subjects() == ["fox"] and trial.misses() == []
+}
+
 test "a ringing sensor makes no pictures, unless the settling time is set too short for it" {
   weather = [Weather { ..day, at: 20s }, Weather { ..night, at: 25s }]
   scene = Scene(weather, [Visit { at: 45s }])
