@@ -53,7 +53,14 @@ const calm_time = 500ms
 // Otherwise a gale would blind the trap, however low the owner had set the highest threshold.
 const longest_restlessness = 10s
 
-pub data Pulse { hinted_at: Duration, peak: Reading }
+// A pulse has ended once the signal has been calm after it and any rebound. Its pair may still
+// come.
+pub data Pulse {
+  hinted_at: Duration,
+  peak: Reading,
+  last_movement: Duration,
+  has_ended: Bool = false,
+}
 
 // Which sides of zero the signal has moved on. One pulse keeps to one side, and waving doesn't.
 pub type Sides = neither | above | below | both
@@ -105,7 +112,7 @@ pub fn Detector.observe(
   }
 
   if next is :following(pulse) and reading.at - pulse.hinted_at > longest_hint(settings) {
-    self = restless_from(reading.at)
+    self = give_up(pulse, reading.at)
     return :false_alarm(pulse.peak.strength())
   }
 
@@ -119,7 +126,17 @@ fn longest_hint(settings: Settings) -> Duration { settings.max_gap * 2 }
 
 fn listen(reading: Reading, thresholds: Thresholds) -> Detector {
   if reading.strength() < thresholds.hint { return :quiet }
-  :following(Pulse { hinted_at: reading.at, peak: reading })
+  :following(Pulse { hinted_at: reading.at, peak: reading, last_movement: reading.at })
+}
+
+// If the calm has already come, waiting for another would hide an animal that's just arriving.
+fn give_up(pulse: Pulse, now: Duration) -> Detector {
+  if pulse.has_ended { :quiet } else { restless_from(now) }
+}
+
+fn Pulse.after(self, reading: Reading, thresholds: Thresholds) -> Pulse {
+  if reading.strength() >= thresholds.hint { return Pulse { ..self, last_movement: reading.at } }
+  Pulse { ..self, has_ended: @has_ended or reading.at - @last_movement >= calm_time }
 }
 
 fn follow(
@@ -131,24 +148,29 @@ fn follow(
 ) -> (Detector, Finding) {
   gap = reading.at - pulse.peak.at
   peak = pulse.peak.strength()
-  if gap > settings.max_gap { return (restless_from(reading.at), :false_alarm(peak)) }
+  if gap > settings.max_gap { return (give_up(pulse, reading.at), :false_alarm(peak)) }
 
   // The height is positive on the first pulse's side of zero.
   height = if pulse.peak.signal > 0 { Int(reading.signal) } else { -Int(reading.signal) }
-  if height > peak {
-    return (:following(Pulse { ..pulse, peak: reading }), :nothing)
+
+  // A strong pulse on the same side as one that has ended takes its place, even if it's lower.
+  if height > peak or (pulse.has_ended and height >= thresholds.confirm) {
+    next = Pulse { hinted_at: pulse.hinted_at, peak: reading, last_movement: reading.at }
+    return (:following(next), if pulse.has_ended { :false_alarm(peak) } else { :nothing })
   }
+
+  still_following: Detector = :following(pulse.after(reading, thresholds))
 
   if peak < thresholds.confirm {
     // It has to fall well below the hint, or noise on an animal's rising edge would end it.
-    has_ended = height <= thresholds.hint / 2
-    return if has_ended { (:quiet, :background(peak)) } else { (:following(pulse), :nothing) }
+    has_fallen = height <= thresholds.hint / 2
+    return if has_fallen { (:quiet, :background(peak)) } else { (still_following, :nothing) }
   }
 
   // The two elements see the same body, so their pulses are alike. A flash of sunlight makes one
   // pulse and a small rebound.
-  if -height < max(thresholds.confirm, peak / 3) { return (:following(pulse), :nothing) }
-  if gap < settings.min_gap { return (restless_from(reading.at), :false_alarm(peak)) }
+  if -height < max(thresholds.confirm, peak / 3) { return (still_following, :nothing) }
+  if gap < settings.min_gap { return (give_up(pulse, reading.at), :false_alarm(peak)) }
 
   evidence = Evidence {
     hinted_at: pulse.hinted_at,

@@ -59,6 +59,24 @@ test "a lone pulse, with or without a rebound, is neither an animal nor backgrou
   expect animals([900, 0, -300, 0]) == 1
 }
 
+test "a lone pulse gives way to a lower one only after half a second of calm" {
+  [:animal(hump)] = findings([900, 0, 0, 0, 0, 400, -400]) else panic("there was no animal")
+  expect hump.first.signal == 900
+
+  [:false_alarm(900), :animal(later)] =
+    findings([900, 0, 0, 0, 0, 0, 400, -400]) else panic("there was no animal after a false alarm")
+  expect later.first.signal == 400 and later.hinted_at == 0s
+}
+
+test "a weak pulse doesn't take the place of one that's waiting for its pair" {
+  expect findings([900, 0, 0, 0, 0, 0, 199, 0, -400]) is [:animal(_)]
+}
+
+test "a lone pulse that's followed by calm leaves the detector quiet, and any other restless" {
+  expect findings([900, 0, 0, 0, 0, 300, -300], 1s) is [:false_alarm(900), :animal(_)]
+  expect animals([900, 500, 500, 500, 0, 300, -300], 1s) == 0
+}
+
 test "a weak pulse is background, and doesn't hide the animal that follows it" {
   expect findings([99, 0]) == []
   expect findings([100, 150, 50]) == [:background(150)]
