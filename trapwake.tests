@@ -153,6 +153,22 @@ test "a crackle that beats the upper bound starts the camera each time, for one 
   expect driver.thresholds() == Thresholds { hint: 2000, confirm: 2000 }
 }
 
+// Swings the signal from side to side for two minutes, and returns the triggers.
+fn Driver.wave(edit self, height: i16, quarter_period: Duration) -> List<Trigger> {
+  end = @now() + 2m
+  var triggers = List<Trigger>()
+  while @now() < end {
+    for signal in [height, 0, -height, 0] { triggers += @hold(signal, quarter_period) }
+  }
+
+  triggers
+}
+
+test "waving grass is learned when the longest gap is set for a tortoise" {
+  var driver = settled(Settings { max_gap: 10s })
+  expect driver.wave(600, 300ms).size == 1
+}
+
 test "the settling time counts from the end of a slow wake that stopped the motor" {
   var driver = Driver()
   _ = driver.hold(0, 1ms)
