@@ -169,6 +169,21 @@ test "waving grass is learned when the longest gap is set for a tortoise" {
   expect driver.wave(600, 300ms).size == 1
 }
 
+type GrassHeight = i16 where 200 <= it <= 1300
+type QuarterPeriodMs = Int where 100 <= it <= 400
+
+test "grass that the bounds have room for makes one picture, whatever the longest gap" (
+  height: GrassHeight,
+  quarter_period: QuarterPeriodMs,
+  extra_gap_quarters: u8,
+  is_night: Bool,
+) {
+  Board.climate.lux = if is_night { 0 } else { 500 }
+  var driver = settled(Settings { max_gap: 1s + 250ms * extra_gap_quarters })
+  expect driver.wave(height, 1ms * quarter_period).size == 1
+  expect driver.thresholds().confirm > height
+}
+
 test "the settling time counts from the end of a slow wake that stopped the motor" {
   var driver = Driver()
   _ = driver.hold(0, 1ms)
