@@ -15,7 +15,7 @@ Should a hint still start the camera when hint after hint has come to nothing? L
 
 ## Other rules
 - A pulse that reaches the hint threshold but not the confirm one is background, and raises both thresholds at once. The background halves in about three minutes.
-- Strong movement that goes on for longer than `max_gap` after a confirmation or a lone pulse is background too. If it keeps to one side of zero, as a slow animal's second pulse does, it gets twice that long. So a herd or a grazing deer gets few pictures, and the trap is less sensitive for some minutes afterward.
+- Strong movement that goes on after a confirmation or a lone pulse is background too, after `max_gap` or five seconds, whichever is less. If it keeps to one side of zero, as a slow animal's second pulse does, it gets twice `max_gap`. So a herd or a grazing deer gets few pictures, and the trap is less sensitive for some minutes afterward.
 - A hint that's given up on, such as a lone pulse, is a false alarm. From the fifth in a row, each within a minute of the last, they're background too.
 - After a strong pulse or the trap's own noise, the signal has to be calm for half a second before another animal counts. If it never calms, the trap listens again after ten seconds, so grass that beats the owner's upper bound does get photographed.
 - The second pulse has to be at least a third of the first, which rules out a glint of sun and its rebound.

@@ -196,12 +196,21 @@ fn wait_for_calm(
     return (if is_over { :quiet } else { :restless(unrest) }, :nothing)
   }
 
-  // What goes on moving is background. But movement on one side may be the rest of an animal's
-  // second pulse, which takes up to a gap to rise and another to fall.
   sides = unrest.sides.including(reading)
-  patience = if sides is :both { settings.max_gap } else { settings.max_gap * 2 }
-  finding: Finding = if lasted > patience { :background(reading.strength()) } else { :nothing }
+  is_background = lasted > patience(sides, settings)
+  finding: Finding = if is_background { :background(reading.strength()) } else { :nothing }
   (:restless(Unrest { ..unrest, last_movement: reading.at, sides }), finding)
+}
+
+// How long movement has to go on to be background. Waving has to be learned well before the
+// detector starts again. Movement on one side may be the rest of an animal's second pulse, which
+// takes up to a gap to rise and another to fall.
+fn patience(sides: Sides, settings: Settings) -> Duration {
+  if sides is :both {
+    min(settings.max_gap, longest_restlessness / 2)
+  } else {
+    settings.max_gap * 2
+  }
 }
 
 fn Sides.including(self, reading: Reading) -> Sides {
