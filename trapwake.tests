@@ -196,6 +196,18 @@ test "the settling time counts from the end of a slow wake that stopped the moto
   expect driver.disturbed_at == woke_at + 790ms
 }
 
+test "the filter's travel counts from the end of a slow wake that started the motor" {
+  var driver = Driver()
+  _ = driver.step()
+  expect driver.pins.motor == :to_night
+
+  // That wake read the climate, and the board may have taken this long to get to its pins.
+  Board.elapsed = 120ms
+  started_at = driver.now() + 120ms
+  while driver.pins.motor is not :off { _ = driver.step() }
+  expect driver.now() - started_at == 200ms
+}
+
 test "a shot's evidence has the thresholds that confirmed it, though they've moved since" {
   var driver = settled()
   _ = driver.hold(100, 1ms) + driver.hold(0, 1ms) + driver.hold(0, 2s)
