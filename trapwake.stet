@@ -76,6 +76,9 @@ pub unique type Driver {
   triggered_at: ProofOnly<Duration> = proof_only(0s),  // The last wake with a shot or a miss.
   longest_step: ProofOnly<Duration> = proof_only(0s),  // The longest time from a wake to the next.
 
+  // The end of the wake that started the motor, from the next wake until it's stopped.
+  motor_since: ProofOnly<Duration?> = proof_only(none),
+
   // The last wake that found the camera off, or that had something to report.
   silent_since: ProofOnly<Duration> = proof_only(0s),
 }
@@ -222,6 +225,20 @@ pub fn Driver.step(edit self) -> Report uses board.Board {
       and @disturbed_at
         == old @disturbed_at + if old @disturbed_at == old @now() { awake } else { 0s }
   }
+
+  // The motor gets the whole of its travel, from the end of the wake that started it, and is
+  // stopped at the first wake after that.
+  claim Board.lap.calls[0].result is some(awake)
+    and if old @pins.motor is not :off {
+      since = (old @motor_since) else (old @now() + awake)
+      if @now() - since >= @settings.filter_travel {
+        @pins.motor is :off
+      } else {
+        @pins.motor == old @pins.motor and @motor_since == since
+      }
+    }
+
+  claim if old @pins.motor is :off or @pins.motor is :off { @motor_since is none }
 
   // The climate is read every ten seconds, but never while the flash may be firing.
   claim before Board.read_climate() {
@@ -400,6 +417,8 @@ pub fn Driver.step(edit self) -> Report uses board.Board {
   needs_flash = @filter.is_set_for_night()
   orders = @camera.advance(Situation { now, status, is_hinted, needs_flash }, @settings)
   @filter.advance(now, not is_hinted and not @camera.is_occupied(), @settings)
+  @motor_since =
+    proof_only(if @pins.motor is :off or @filter.motor is :off { none } else { @motor_since })
   report = Report { trigger: orders.trigger, picture: orders.finished }
   @triggered_at = proof_only(if report.trigger is none { @triggered_at } else { now })
   @silent_since =
@@ -433,6 +452,8 @@ inline fn Driver.sleep(edit self) {
   awake = Board.lap()
   Board.sleep(@sleep_limit(), threshold)
   asleep = Board.lap()
+
+  @motor_since = proof_only(some(@motor_since else (@now() + awake)))
 
   // A wake is dated by its start, but it may have stopped the motor at its very end.
   if @disturbed_at == @now() { @disturbed_at += awake }
