@@ -76,9 +76,6 @@ pub unique type Driver {
   triggered_at: ProofOnly<Duration> = proof_only(0s),  // The last wake with a shot or a miss.
   longest_step: ProofOnly<Duration> = proof_only(0s),  // The longest time from a wake to the next.
 
-  // The end of the wake that started the motor, from the next wake until it's stopped.
-  motor_since: ProofOnly<Duration?> = proof_only(none),
-
   // The last wake that found the camera off, or that had something to report.
   silent_since: ProofOnly<Duration> = proof_only(0s),
 }
@@ -230,15 +227,15 @@ pub fn Driver.step(edit self) -> Report uses board.Board {
   // stopped at the first wake after that.
   claim Board.lap.calls[0].result is some(awake)
     and if old @pins.motor is not :off {
-      since = (old @motor_since) else (old @now() + awake)
+      since = (old @filter.started_at) else (old @now() + awake)
       if @now() - since >= @settings.filter_travel {
         @pins.motor is :off
       } else {
-        @pins.motor == old @pins.motor and @motor_since == since
+        @pins.motor == old @pins.motor and @filter.started_at == since
       }
     }
 
-  claim if old @pins.motor is :off or @pins.motor is :off { @motor_since is none }
+  claim if old @pins.motor is :off or @pins.motor is :off { @filter.started_at is none }
 
   // The climate is read every ten seconds, but never while the flash may be firing.
   claim before Board.read_climate() {
@@ -417,8 +414,6 @@ pub fn Driver.step(edit self) -> Report uses board.Board {
   needs_flash = @filter.is_set_for_night()
   orders = @camera.advance(Situation { now, status, is_hinted, needs_flash }, @settings)
   @filter.advance(now, not is_hinted and not @camera.is_occupied(), @settings)
-  @motor_since =
-    proof_only(if @pins.motor is :off or @filter.motor is :off { none } else { @motor_since })
   report = Report { trigger: orders.trigger, picture: orders.finished }
   @triggered_at = proof_only(if report.trigger is none { @triggered_at } else { now })
   @silent_since =
@@ -453,9 +448,8 @@ inline fn Driver.sleep(edit self) {
   Board.sleep(@sleep_limit(), threshold)
   asleep = Board.lap()
 
-  @motor_since = proof_only(some(@motor_since else (@now() + awake)))
-
-  // A wake is dated by its start, but it may have stopped the motor at its very end.
+  // A wake is dated by its start, but it may have started or stopped the motor at its very end.
+  @filter.end_wake(@now() + awake)
   if @disturbed_at == @now() { @disturbed_at += awake }
   energy.record(edit @account, awake, asleep, @pins, @camera.work is :writing(_, _))
   if is_disturbing(@filter, @camera) { @disturbed_at = @account.elapsed }

@@ -9,8 +9,11 @@ pub type Filter {
   is_dark: Bool = false,
   position: Position = :unknown,  // Where it is, or is on its way to.
   pub readonly motor: Motor = :off,
-  started_at: Duration = 0s,
+
+  // The end of the wake that started the motor. It's none until that wake is over.
+  pub readonly started_at: Duration? = none,
 }
+  claim if @motor is :off { @started_at is none }
 
 pub fn Filter.new() -> Filter { Filter {} }
 
@@ -23,10 +26,17 @@ pub fn Filter.see_light(edit self, lux: u32, settings: Settings) {
 pub fn Filter.advance(edit self, now: Duration, may_start: Bool, settings: Settings) {
   wanted: Position = if @is_dark { :night } else { :day }
   if @motor is not :off {
-    if now - @started_at >= settings.filter_travel { @motor = :off }
+    if @started_at is some(at) and now - at >= settings.filter_travel {
+      @motor = :off
+      @started_at = none
+    }
   } else if may_start and @position != wanted {
     @position = wanted
     @motor = if @is_dark { :to_night } else { :to_day }
-    @started_at = now
   }
+}
+
+// The motor's travel counts from here, since the pins may not have been set any earlier.
+pub fn Filter.end_wake(edit self, at: Duration) {
+  if @motor is not :off and @started_at is none { @started_at = at }
 }

@@ -5,6 +5,7 @@ fn moves(levels: [u32]) -> List<Motor> {
     filter.see_light(lux, Settings {})
     filter.advance(10s * index, true, Settings {})
     motors.push(filter.motor)
+    filter.end_wake(10s * index)
     filter.advance(10s * index + 1s, true, Settings {})
   }
 
@@ -27,6 +28,7 @@ test "it waits for leave to start, and then runs for the whole of its travel" {
   expect filter.motor == :off and not filter.is_set_for_night()
 
   filter.advance(2s, true, Settings {})
+  filter.end_wake(2s)
   filter.advance(2199ms, false, Settings {})
   expect filter.motor == :to_night
 
