@@ -62,6 +62,20 @@ test "the flash rings the sensor, and the picture takes a while to write" {
   expect Board.photos == [Photo { shot: any_shot, subject: none }]
 }
 
+// The signal at each millisecond of the second after a flash.
+fn signals_after_flash(ringing: Span) -> List<i16> {
+  with Board = Simulator(at_night().scene, Hardware { ringing, wake: 0s }) {
+    Board.set_pins(charging)
+    _ = after(1s)
+    Board.fire_shutter(true)
+    List.filled_by(1000, _ => after(1ms).signal)
+  }
+}
+
+fn is_hiss(signal: i16) -> Bool { -6 <= signal <= 6 }
+
+test "a sensor that's given no ringing doesn't ring" { expect signals_after_flash(0s).all(is_hiss) }
+
 type Misuse = early_shutter | charge_during_write | write_during_charge
 
 fn commit(misuse: Misuse) {
