@@ -76,6 +76,14 @@ fn is_hiss(signal: i16) -> Bool { -6 <= signal <= 6 }
 
 test "a sensor that's given no ringing doesn't ring" { expect signals_after_flash(0s).all(is_hiss) }
 
+type RingingMs = Int where 20 <= it <= 900
+
+test "the sensor rings until its time is nearly up, and not after" (ringing: RingingMs) {
+  signals = signals_after_flash(1ms * ringing)
+  expect not signals[ringing - 5..ringing].all(is_hiss)
+  expect signals[ringing..].all(is_hiss)
+}
+
 type Misuse = early_shutter | charge_during_write | write_during_charge
 
 fn commit(misuse: Misuse) {
