@@ -148,9 +148,9 @@ fn Simulator.signal(self, at: Duration) -> i16 {
 
   var signal = @scene.signal(at)
   if @disturbed_at is some(start) {
-    echo = start + @hardware.ringing - ring_length
-    signal += ring_counts
-      * (pulse_pair(at - start, ring_length) + pulse_pair(at - echo, ring_length))
+    length = min(ring_length, @hardware.ringing)
+    echo = start + @hardware.ringing - length
+    signal += ring_counts * (pulse_pair(at - start, length) + pulse_pair(at - echo, length))
   }
 
   i16(signal.to_int_clamped(-32_768, 32_767))
