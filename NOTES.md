@@ -5,7 +5,7 @@ SPEC.md names no hardware. The driver assumes one signed reading (the left eleme
 
 1. **Should a hint still start the camera when hint after hint has come to nothing?** It does, as SPEC.md says, which is against the spirit of rule 6. Lone pulses that keep coming are learned as background, but only up to the upper bound, and only if they're within a minute of each other. Spikes above the bound every 1.5 to 4 seconds have the camera on for 67 to 97% of the time, which empties four AA cells in about a day. One glint every 61 seconds empties them in 16 days. Neither makes a report. The cure is to stop starting the camera early after a run of false alarms, and to lose the fast animals until it's over.
 2. **Should a faulty sensor make a report?** One that sticks or drifts just leaves the thresholds high, and the trap is blind. A comparator that keeps tripping on something that the readings don't show keeps the processor awake, which empties the cells in about five weeks. A report would be a new field of `Report`. Sleeping without the comparator for a while would save the battery, and make hints late.
-3. **Is a herd to be treated as grass?** Eight deer with under half a second between them get one picture, and a fox five minutes later gets none. The signal alone doesn't tell a herd from a sudden wind, so the alternative is more pictures of grass. A lower upper bound makes that trade today.
+3. **Is a herd to be treated as grass?** Eight deer with under half a second between them get one picture, and a fox four minutes later gets none. The signal alone doesn't tell a herd from a sudden wind, so the alternative is more pictures of grass. A lower upper bound makes that trade today.
 4. **May the two pulses of a pair have calm between them?** They may, for up to `max_gap`, since a small animal can pass between the elements' views. So a glint pairs with the first pulse of an animal from the other side. The picture is taken, but its direction is wrong, and a slow animal's remaining movement is learned as background. An animal in those three seconds is lost, with no miss, if it's from the other side and under a third of the glint, or too slow to be confirmed before the glint's hint runs out. Ending a hint at half a second of calm would cure all of that, and lose any animal that leaves such a calm.
 5. **Should one bright reading end the night?** It does. Headlights at the moment that the light is read set the filter for the day, and for ten seconds an animal is photographed in the dark with no flash. Waiting for a second reading would make dawn ten seconds later.
 
