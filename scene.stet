@@ -25,8 +25,12 @@ pub data Visit {
 // The sun comes out and catches one element, which makes a single pulse and a small rebound.
 pub data Glint { at: Duration, counts: F64 = 900.0 }
 
+// A loose wire makes a square pulse, with no rebound.
+pub data Spike { at: Duration, counts: F64 = 30_000.0 }
+
 const coat_celsius = 30.0
 const glint_length = 1s
+const spike_length = 100ms
 const hiss_counts = 6.0
 const gust_length = 8s
 
@@ -34,6 +38,7 @@ pub type Scene {
   weather: List<Weather>,
   pub readonly visits: List<Visit>,
   glints: List<Glint>,
+  spikes: List<Spike>,
   longest_crossing: Duration,
   seed: u64,
 } where weather.size > 0
@@ -44,6 +49,7 @@ pub fn Scene.new(
   visits: [Visit] = [],
   glints: [Glint] = [],
   seed: u64 = 0,
+  spikes: [Spike] = [],
 ) -> Scene {
   require weather.size > 0
 
@@ -51,6 +57,7 @@ pub fn Scene.new(
     weather: weather.sorted_by(each => each.at),
     visits: visits.sorted_by(visit => visit.at),
     glints: glints.sorted_by(glint => glint.at),
+    spikes: spikes.sorted_by(spike => spike.at),
     longest_crossing: visits.map(visit => visit.crossing).max() else 0s,
     seed,
   }
@@ -87,6 +94,11 @@ pub fn Scene.signal(self, at: Duration) -> F64 {
     if glint.at > at { break }
     wave = pulse_pair(at - glint.at, glint_length)
     signal += glint.counts * max(wave, wave / 5.0)
+  }
+
+  for spike in @spikes[@spikes.partition_point(spike => spike.at <= at - spike_length)..] {
+    if spike.at > at { break }
+    signal += spike.counts
   }
 
   signal

@@ -23,6 +23,13 @@ test "a glint makes one pulse and a small rebound" {
   expect is_near(scene.signal(10.25s), 900.0) and is_near(scene.signal(10.75s), -180.0)
 }
 
+test "a spike lasts for a tenth of a second" {
+  scene = Scene([mild], spikes: [Spike { at: 20s, counts: -1000.0 }, Spike { at: 10s }])
+  expect is_near(scene.signal(9999ms), 0.0) and is_near(scene.signal(10.1s), 0.0)
+  expect is_near(scene.signal(10s), 30_000.0) and is_near(scene.signal(10_099ms), 30_000.0)
+  expect is_near(scene.signal(20.05s), -1000.0)
+}
+
 test "grass swings to both sides, up to its peak" {
   scene = Scene([Weather { ..mild, grass: 300.0 }])
   signals = List.filled_by(6000, tick => scene.signal(100ms * tick))
