@@ -1,11 +1,17 @@
 // The whole driver on the simulated board, which panics if a rule of the hardware is broken.
-import trapwake { Account, Bounds, Driver, Fate, Load, MissReason, Settings, Trigger }
+import trapwake { Account, Bounds, Driver, Fate, Load, MissReason, Settings, Thresholds, Trigger }
 import trapwake/board { Board, Pins }
-import trapwake/scene { Glint, Scene, Visit, Weather }
+import trapwake/scene { Glint, Scene, Spike, Visit, Weather }
 import trapwake/simulator { Fault, Hardware, Simulator }
 
 const day = Weather { celsius: 15.0, lux: 20_000.0 }
 const night = Weather { celsius: 8.0, lux: 0.0 }
+
+// In this air the thresholds start at 80 and 160, and this fox makes pulses of 700 counts.
+const mild = Weather { celsius: 10.0, lux: 20_000.0 }
+const resting = Thresholds { hint: 80, confirm: 160 }
+
+fn fox(at: Duration, crossing: Duration = 2s) -> Visit { Visit { at, crossing, size: 35.0 } }
 
 // A trap, and all that it has reported.
 type Trial {
@@ -148,6 +154,31 @@ test "an animal is photographed however soon it follows the calm after a glint" 
   var trial = Trial(Scene([if is_night { night } else { day }], [visit], [Glint { at: 10s }]))
   trial.run_until(25s)
   expect trial.subjects() == ["fox"] and trial.misses() == []
+}
+
+// The times from 20 s on, for an hour.
+fn hour_of(period: Duration) -> List<Duration> {
+  List.filled_by(1h / period + 1, index => 20s + period * index)
+}
+
+test "an hour of a loose wire or of glints has the camera on for under 20 seconds" {
+  scene = each(
+    Scene([mild], spikes: hour_of(3.3s).map(at => Spike { at })),
+    Scene([mild], glints: hour_of(61s).map(at => Glint { at })),
+  )
+
+  var trial = Trial(scene)
+  trial.run_until(1h + 20s)
+  expect trial.board.meter.camera < 20s
+  expect trial.triggers == [] and trial.driver.thresholds() == resting
+}
+
+fn bright_glints(times: [Duration]) -> List<Glint> { times.map(at => Glint { at, counts: 1500.0 }) }
+
+test "five glints don't hide the fox that comes five minutes later" {
+  var trial = Trial(Scene([mild], [fox(450s)], bright_glints([30s, 60s, 90s, 120s, 150s])))
+  trial.run_until(460s)
+  expect trial.subjects() == ["fox"]
 }
 
 test "a ringing sensor makes no pictures, unless the settling time is set too short for it" {
