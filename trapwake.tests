@@ -153,6 +153,30 @@ test "a crackle that beats the upper bound starts the camera each time, for one 
   expect driver.thresholds() == Thresholds { hint: 2000, confirm: 2000 }
 }
 
+type PulseHeight = i16 where it >= 160
+type LullMs = Int where 600 <= it <= 595_000
+
+test "a run of lone pulses stops costing camera time, and never costs the next animal" (
+  height: PulseHeight,
+  lull: LullMs,
+  is_above: Bool,
+) {
+  var driver = settled()
+  signal = if is_above { height } else { -height }
+  for _ in 0..7 {
+    expect driver.hold(signal, 1ms) + driver.hold(0, 1ms * lull) == []
+  }
+
+  before = driver.account.camera
+  for _ in 0..2 {
+    expect driver.hold(signal, 1ms) + driver.hold(0, 1ms * lull) == []
+  }
+
+  expect driver.account.camera == before
+  expect driver.thresholds() == Thresholds { hint: 80, confirm: 160 }
+  expect driver.hold(0, 4s) + driver.swing() + driver.hold(0, 1ms) is [:shot(_)]
+}
+
 // Swings the signal from side to side for two minutes, and returns the triggers.
 fn Driver.wave(edit self, height: i16, quarter_period: Duration) -> List<Trigger> {
   end = @now() + 2m
