@@ -12,7 +12,8 @@ import ./core/detector { Detector, completes_pair, is_confirmation }
 import ./core/energy
 import ./core/filter { Filter }
 import ./core/settings
-import ./core/tuner { Background, FalseAlarms }
+import ./core/troubles { FalseAlarms }
+import ./core/tuner { Background }
 
 pub type BadBounds = settings.BadBounds
 pub type Bounds = settings.Bounds
@@ -80,7 +81,7 @@ pub unique type Driver {
   silent_since: ProofOnly<Duration> = proof_only(0s),
 }
   claim @disturbed_at <= @account.elapsed and @pins.motor == @filter.motor
-  claim @pins.is_camera_on == @camera.is_powered
+  claim @pins.is_camera_on == @camera.is_powered and (@camera.is_powered or @camera.work is :idle)
 
   // While the trap is making noise, there's no animal in hand.
   claim if is_disturbing(@filter, @camera) {
@@ -303,10 +304,12 @@ pub fn Driver.step(edit self) -> Report uses board.Board {
       }
     }
 
-  // The camera is on for any hint, animal or picture, unless it has just hung. The flash charges
-  // whenever it's needed and the card allows.
-  claim if (@detector is :following(_) or @camera.is_occupied()) and not has_hung(result) {
-    @pins.is_camera_on
+  // Unless it has just hung, the camera is on for any animal or picture, and for any hint that
+  // doesn't find the trap wary. The flash charges whenever it's needed and the card allows.
+  claim if not has_hung(result) {
+    if @camera.is_occupied() or (@detector is :following(_) and not @false_alarms.is_wary()) {
+      @pins.is_camera_on
+    }
   }
 
   claim last Board.read returned status
@@ -401,6 +404,23 @@ pub fn Driver.step(edit self) -> Report uses board.Board {
       and (threshold is not none) == (old @detector is :quiet)
   }
 
+  // Rule 7: while the trap is wary, only a confirmed animal switches the camera on.
+  claim if @false_alarms.is_wary() and @pins.is_camera_on and not old @pins.is_camera_on {
+    @animal(result) is not none
+  }
+
+  // Nothing else keeps it on either, for longer than it lingers after an animal or its picture.
+  claim @camera.last_occupied
+    == if @animal(result) is none and old @camera.work is :idle {
+      old @camera.last_occupied
+    } else {
+      @now()
+    }
+
+  claim if @false_alarms.is_wary() and (@pins.is_camera_on or @pins.is_charger_on) {
+    @camera.last_occupied is some(at) and (at == @now() or @now() - at < @settings.linger)
+  }
+
   spec previous_wake = @now()
   @sleep()
   now = @now()
@@ -408,11 +428,13 @@ pub fn Driver.step(edit self) -> Report uses board.Board {
   @check_climate()
 
   status = Board.read()
+  @false_alarms.expire(now)
   @listen(status.signal)
 
   is_hinted = @detector is :following(_)
+  is_expecting = is_hinted and not @false_alarms.is_wary()
   needs_flash = @filter.is_set_for_night()
-  orders = @camera.advance(Situation { now, status, is_hinted, needs_flash }, @settings)
+  orders = @camera.advance(Situation { now, status, is_expecting, needs_flash }, @settings)
   @filter.advance(now, not is_hinted and not @camera.is_occupied(), @settings)
   report = Report { trigger: orders.trigger, picture: orders.finished }
   @triggered_at = proof_only(if report.trigger is none { @triggered_at } else { now })
@@ -484,19 +506,12 @@ fn Driver.listen(edit self, signal: i16) {
 
   match @detector.observe(reading, @thresholds(), @air, @settings) {
     :animal(evidence) => @camera.confirm(evidence)
-    :background(strength) => @learn(strength)
-    :false_alarm(strength) => {
-      @false_alarms.add(reading.at)
-      if @false_alarms.are_background() { @learn(strength) }
-    }
+    // More than the upper bound can't raise the thresholds, and would only take longer to fade.
+    :background(strength) => @background.learn(min(strength, @settings.bounds.highest))
+    :false_alarm => @false_alarms.add(reading.at)
     :nothing => if @detector is :quiet and reading.at >= @next_survey {
       @background.survey(reading.strength())
       @next_survey = reading.at + survey_interval
     }
   }
-}
-
-fn Driver.learn(edit self, strength: Strength) {
-  // More than the upper bound can't raise the thresholds, and would only take longer to fade.
-  @background.learn(min(strength, @settings.bounds.highest))
 }

@@ -141,16 +141,17 @@ test "a sensor that crackles soon stops starting the camera" {
   crackle = driver.camera_time_with(since => if since % period < 1s { 900 } else { 0 })
   expect crackle < 30s
 
-  // Once it has stopped, the trap gets its hearing back.
+  // Once it has stopped, the trap trusts a hint again.
   _ = driver.hold(0, 15m)
   expect driver.thresholds() == Thresholds { hint: 80, confirm: 160 }
+  expect driver.hold(900, 1ms) == [] and driver.pins.is_camera_on
 }
 
-test "a crackle that beats the upper bound starts the camera each time, for one hint" {
+test "a crackle that beats the upper bound starts the camera five times, for one hint each" {
   var driver = settled()
   for _ in 0..20 { expect driver.hold(30_000, 1ms) + driver.hold(0, 4s) == [] }
-  expect driver.account.camera == 3010ms * 20 and driver.pins == Pins {}
-  expect driver.thresholds() == Thresholds { hint: 2000, confirm: 2000 }
+  expect driver.account.camera == 3010ms * 5 and driver.pins == Pins {}
+  expect driver.thresholds() == Thresholds { hint: 80, confirm: 160 }
 }
 
 type PulseHeight = i16 where it >= 160
@@ -324,11 +325,12 @@ test "the background halves in about three minutes, however often the processor 
   expect driver.background.strength() < 75
 }
 
-test "four lone pulses leave the thresholds alone, and the fifth raises them" {
+test "lone pulses leave the thresholds alone, and the fifth makes the trap wary" {
   var driver = settled()
-  for count in 1..=5 {
+  for count in 1..=6 {
     expect driver.hold(900, 1ms) + driver.hold(0, 4s) == []
-    expect (driver.thresholds() == Thresholds { hint: 80, confirm: 160 }) == (count < 5)
+    expect driver.thresholds() == Thresholds { hint: 80, confirm: 160 }
+    expect driver.false_alarms.is_wary() == (count >= 5)
   }
 }
 

@@ -26,8 +26,8 @@ pub type Camera {
   pub readonly work: Work = :idle,
 }
 
-// What the camera has to go on at one wake.
-pub data Situation { now: Duration, status: Status, is_hinted: Bool, needs_flash: Bool }
+// What the camera has to go on at one wake. `is_expecting` means a hint that the driver trusts.
+pub data Situation { now: Duration, status: Status, is_expecting: Bool, needs_flash: Bool }
 
 pub data Orders {
   should_charge: Bool,
@@ -86,8 +86,8 @@ pub fn Camera.advance(edit self, situation: Situation, settings: Settings) -> Or
     }
   }
 
-  // A hint starts an idle camera, and at night its charger.
-  claim if situation.is_hinted and not (old self).is_occupied() {
+  // A trusted hint starts an idle camera, and at night its charger.
+  claim if situation.is_expecting and not (old self).is_occupied() {
     status = situation.status
     @is_powered
       and result.should_charge
@@ -96,7 +96,7 @@ pub fn Camera.advance(edit self, situation: Situation, settings: Settings) -> Or
 
   now = situation.now
   status = situation.status
-  is_needed = situation.is_hinted or @is_occupied()
+  is_needed = situation.is_expecting or @is_occupied()
 
   // Most hints are grass, so only a confirmed animal makes the camera linger.
   if @is_occupied() { @last_occupied = now }

@@ -68,8 +68,8 @@ pub data Unrest { since: Duration, last_movement: Duration, sides: Sides = :neit
 
 pub type Detector = quiet | following(Pulse) | restless(Unrest)
 
-// A false alarm is a hint that was given up on. It holds the height of its pulse.
-pub type Finding = nothing | background(Strength) | false_alarm(Strength) | animal(Evidence)
+// A false alarm is a hint that was given up on.
+pub type Finding = nothing | background(Strength) | false_alarm | animal(Evidence)
 
 pub fn Reading.strength(self) -> Strength { Int(@signal).abs() }
 
@@ -113,7 +113,7 @@ pub fn Detector.observe(
 
   if next is :following(pulse) and reading.at - pulse.hinted_at > longest_hint(settings) {
     self = give_up(pulse, reading.at)
-    return :false_alarm(pulse.peak.strength())
+    return :false_alarm
   }
 
   self = next
@@ -148,7 +148,7 @@ fn follow(
 ) -> (Detector, Finding) {
   gap = reading.at - pulse.peak.at
   peak = pulse.peak.strength()
-  if gap > settings.max_gap { return (give_up(pulse, reading.at), :false_alarm(peak)) }
+  if gap > settings.max_gap { return (give_up(pulse, reading.at), :false_alarm) }
 
   // The height is positive on the first pulse's side of zero.
   height = if pulse.peak.signal > 0 { Int(reading.signal) } else { -Int(reading.signal) }
@@ -156,7 +156,7 @@ fn follow(
   // A strong pulse on the same side as one that has ended takes its place, even if it's lower.
   if height > peak or (pulse.has_ended and height >= thresholds.confirm) {
     next = Pulse { hinted_at: pulse.hinted_at, peak: reading, last_movement: reading.at }
-    return (:following(next), if pulse.has_ended { :false_alarm(peak) } else { :nothing })
+    return (:following(next), if pulse.has_ended { :false_alarm } else { :nothing })
   }
 
   still_following: Detector = :following(pulse.after(reading, thresholds))
@@ -170,7 +170,7 @@ fn follow(
   // The two elements see the same body, so their pulses are alike. A flash of sunlight makes one
   // pulse and a small rebound.
   if -height < max(thresholds.confirm, peak / 3) { return (still_following, :nothing) }
-  if gap < settings.min_gap { return (give_up(pulse, reading.at), :false_alarm(peak)) }
+  if gap < settings.min_gap { return (give_up(pulse, reading.at), :false_alarm) }
 
   evidence = Evidence {
     hinted_at: pulse.hinted_at,

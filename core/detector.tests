@@ -63,7 +63,7 @@ test "a lone pulse gives way to a lower one only after half a second of calm" {
   [:animal(hump)] = findings([900, 0, 0, 0, 0, 400, -400]) else panic("there was no animal")
   expect hump.first.signal == 900
 
-  [:false_alarm(900), :animal(later)] =
+  [:false_alarm, :animal(later)] =
     findings([900, 0, 0, 0, 0, 0, 400, -400]) else panic("there was no animal after a false alarm")
   expect later.first.signal == 400 and later.hinted_at == 0s
 }
@@ -73,7 +73,7 @@ test "a weak pulse doesn't take the place of one that's waiting for its pair" {
 }
 
 test "a lone pulse that's followed by calm leaves the detector quiet, and any other restless" {
-  expect findings([900, 0, 0, 0, 0, 300, -300], 1s) is [:false_alarm(900), :animal(_)]
+  expect findings([900, 0, 0, 0, 0, 300, -300], 1s) is [:false_alarm, :animal(_)]
   expect animals([900, 500, 500, 500, 0, 300, -300], 1s) == 0
 }
 
@@ -131,7 +131,7 @@ test "a pulse that keeps rising is followed for six seconds, and no longer" {
 }
 
 test "a hint that's given up on is a false alarm" {
-  expect findings([900, 0], 3001ms) == [:false_alarm(900)]
-  expect findings([900, -900], 49ms) == [:false_alarm(900)]
-  expect findings(creeping(62)) == [:false_alarm(261)]
+  expect findings([900, 0], 3001ms) == [:false_alarm]
+  expect findings([900, -900], 49ms) == [:false_alarm]
+  expect findings(creeping(62)) == [:false_alarm]
 }

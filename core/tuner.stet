@@ -28,23 +28,6 @@ pub fn Background.survey(edit self, strength: Strength) {
   if excess > 0 { @scaled += excess / 4 } else { @scaled -= @scaled / 256 }
 }
 
-// One false alarm is a glint of sun, and says nothing about the background. This many, with none
-// longer than `longest_lull` after the last, are flickering leaves or a loose wire.
-const run_length = 5
-const longest_lull = 1m
-
-// The latest run of hints that held the camera on for nothing.
-pub type FalseAlarms { count: Int = 0, last_at: Duration = 0s } where 0 <= count <= run_length
-
-pub fn FalseAlarms.new() -> FalseAlarms { FalseAlarms {} }
-
-pub fn FalseAlarms.add(edit self, now: Duration) {
-  @count = if now - @last_at > longest_lull { 1 } else { min(@count + 1, run_length) }
-  @last_at = now
-}
-
-pub fn FalseAlarms.are_background(self) -> Bool { @count == run_length }
-
 // Warm air hides an animal, so it lowers the thresholds. Moving grass raises them.
 pub fn thresholds(settings: Settings, air: Temperature, background: Strength) -> Thresholds {
   claim settings.bounds.lowest <= result.hint <= result.confirm <= settings.bounds.highest

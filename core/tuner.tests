@@ -33,17 +33,3 @@ test "a routine reading only counts for a quarter" {
   background.survey(400)
   expect background.strength() == 100
 }
-
-fn are_background(seconds: [Int]) -> Bool {
-  var alarms = FalseAlarms()
-  for second in seconds { alarms.add(1s * second) }
-  alarms.are_background()
-}
-
-test are_background {
-  [10, 20, 30, 40]          => false
-  [10, 20, 30, 40, 100]     => true
-  [10, 20, 30, 40, 101]     => false
-  [10, 20, 30, 40, 50, 60]  => true
-  [10, 20, 30, 40, 50, 111] => false
-}

@@ -1,5 +1,7 @@
 // The whole driver on the simulated board, which panics if a rule of the hardware is broken.
-import trapwake { Account, Bounds, Driver, Fate, Load, MissReason, Settings, Thresholds, Trigger }
+import trapwake {
+  Account, Bounds, Driver, Fate, Load, Miss, MissReason, Settings, Shot, Thresholds, Trigger,
+}
 import trapwake/board { Board, Pins }
 import trapwake/scene { Glint, Scene, Spike, Visit, Weather }
 import trapwake/simulator { Fault, Hardware, Simulator }
@@ -179,6 +181,25 @@ test "five glints don't hide the fox that comes five minutes later" {
   var trial = Trial(Scene([mild], [fox(450s)], bright_glints([30s, 60s, 90s, 120s, 150s])))
   trial.run_until(460s)
   expect trial.subjects() == ["fox"]
+}
+
+test "a wary trap starts the camera at the confirmation, so it misses a fast fox" {
+  (glints, crossing, is_caught) = each((5, 1.5s, true), (5, 800ms, false), (4, 800ms, true))
+  times = List.filled_by(glints, index => 150s - 30s * index)
+  var trial = Trial(Scene([mild], [fox(170s, crossing)], bright_glints(times)))
+  trial.run_until(160s)
+  while not trial.board.pins.is_camera_on { trial.run_until(trial.driver.now() + 1us) }
+  started_at = trial.driver.now()
+  trial.run_until(180s)
+  if is_caught {
+    expect trial.subjects() == ["fox"]
+  } else {
+    expect trial.misses() == [:camera_not_ready]
+  }
+
+  [:shot(Shot { evidence, .. }) | :miss(Miss { evidence, .. })] =
+    trial.triggers else panic("there wasn't one trigger")
+  expect started_at == if glints == 5 { evidence.second.at } else { evidence.hinted_at }
 }
 
 test "a ringing sensor makes no pictures, unless the settling time is set too short for it" {
