@@ -99,6 +99,9 @@ pub unique type Driver {
       and pulse.peak.at - @disturbed_at > @settings.settle
   }
 
+  // A wary trap holds on to no pulse that has ended.
+  claim if @false_alarms.is_wary() and @detector is :following(pulse) { not pulse.has_ended }
+
   claim if @camera.waiting is some(evidence) {
     is_confirmation(evidence, @settings)
       and @heard.has(evidence.first)
@@ -130,6 +133,8 @@ pub fn Driver.new(settings: Settings = Settings {}) -> Driver {
 
 // The time of the last wake, counted from when the driver was made.
 pub fn Driver.now(self) -> Span { @account.elapsed }
+
+pub fn Driver.is_wary(self) -> Bool { @false_alarms.is_wary() }
 
 pub fn Driver.thresholds(self) -> Thresholds {
   claim @settings.bounds.lowest <= result.hint <= result.confirm <= @settings.bounds.highest
@@ -504,7 +509,7 @@ fn Driver.listen(edit self, signal: i16) {
     return
   }
 
-  match @detector.observe(reading, @thresholds(), @air, @settings) {
+  match @detector.observe(reading, @thresholds(), @air, @false_alarms.is_wary(), @settings) {
     :animal(evidence) => @camera.confirm(evidence)
     // More than the upper bound can't raise the thresholds, and would only take longer to fade.
     :background(strength) => @background.learn(min(strength, @settings.bounds.highest))

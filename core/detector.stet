@@ -83,6 +83,7 @@ pub fn Detector.observe(
   reading: Reading,
   thresholds: Thresholds,
   air: Temperature,
+  is_wary: Bool,
   settings: Settings,
 ) -> Finding {
   claim never allocates
@@ -107,6 +108,9 @@ pub fn Detector.observe(
 
   (next, finding) = match self {
     :quiet => (listen(reading, thresholds), Finding.nothing)
+    // Calm ends a wary trap's hint, so that separate spikes can't pair up.
+    :following(pulse) if is_wary and pulse.after(reading, thresholds).has_ended =>
+      (Detector.quiet, Finding.false_alarm)
     :following(pulse) => follow(pulse, reading, thresholds, air, settings)
     :restless(unrest) => wait_for_calm(unrest, reading, thresholds, settings)
   }

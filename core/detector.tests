@@ -1,10 +1,11 @@
 const fixed = Thresholds { hint: 100, confirm: 200 }
 
 // Gives a quiet detector a reading at each step, and returns all that it finds.
-fn findings(signals: [i16], step: Duration = 100ms) -> List<Finding> {
+fn findings(signals: [i16], step: Duration = 100ms, is_wary: Bool = false) -> List<Finding> {
   var detector = Detector.quiet, found = List<Finding>()
   for index, signal in signals {
-    finding = detector.observe(Reading { at: step * index, signal }, fixed, 100, Settings {})
+    finding =
+      detector.observe(Reading { at: step * index, signal }, fixed, 100, is_wary, Settings {})
     if finding is not :nothing { found.push(finding) }
   }
 
@@ -117,7 +118,7 @@ test "waving that the thresholds can't rise above counts every ten seconds" {
 test "a stuck sensor makes one hint and no more" {
   var detector = Detector.quiet
   for tick in 0..600 {
-    _ = detector.observe(Reading { at: 100ms * tick, signal: 900 }, fixed, 100, Settings {})
+    _ = detector.observe(Reading { at: 100ms * tick, signal: 900 }, fixed, 100, false, Settings {})
     expect (detector is :following(_)) == (tick <= 30)
   }
 }
@@ -134,4 +135,14 @@ test "a hint that's given up on is a false alarm" {
   expect findings([900, 0], 3001ms) == [:false_alarm]
   expect findings([900, -900], 49ms) == [:false_alarm]
   expect findings(creeping(62)) == [:false_alarm]
+}
+
+test "half a second of calm ends a wary trap's hint, and the next pulse starts a new one" {
+  expect findings([900, 0, 0, 0, 0, -900], is_wary: true) is [:animal(_)]
+  expect findings([900, 0, 0, 0, 0, 0, -900], is_wary: true) == [:false_alarm]
+  expect findings([900, 0, 0, 0, 0, 0, -900, 900], is_wary: true) is [:false_alarm, :animal(_)]
+}
+
+test "a wary trap still takes a weak pulse for background" {
+  expect findings([100, 150, 50], is_wary: true) == [:background(150)]
 }

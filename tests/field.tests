@@ -1,4 +1,5 @@
 // The whole driver on the simulated board, which panics if a rule of the hardware is broken.
+import random
 import trapwake {
   Account, Bounds, Driver, Fate, Load, Miss, MissReason, Settings, Shot, Thresholds, Trigger,
 }
@@ -200,6 +201,20 @@ test "a wary trap starts the camera at the confirmation, so it misses a fast fox
   [:shot(Shot { evidence, .. }) | :miss(Miss { evidence, .. })] =
     trial.triggers else panic("there wasn't one trigger")
   expect started_at == if glints == 5 { evidence.second.at } else { evidence.hinted_at }
+}
+
+test "spikes on either side stop pairing up once the trap is wary" {
+  var dice = random.new(each(u64(1), 2))
+  spikes =
+    hour_of(2s).map(at => Spike { at, counts: if dice.chance(0.5) { 1000.0 } else { -1000.0 } })
+  var trial = Trial(Scene([mild], spikes: spikes))
+  while not trial.driver.is_wary() and trial.driver.now() < 5m {
+    trial.run_until(trial.driver.now() + 1us)
+  }
+
+  before = trial.triggers.size
+  trial.run_until(1h + 20s)
+  expect before > 0 and trial.triggers.size == before
 }
 
 test "a ringing sensor makes no pictures, unless the settling time is set too short for it" {
