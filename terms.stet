@@ -26,7 +26,8 @@ spec fn Driver.is_flash_ready(self, status: Status) -> Bool {
   status.is_flash_charged or not @filter.is_set_for_night()
 }
 
-spec fn Report.is_empty(self) -> Bool { @trigger is none and @picture is none }
+// A trouble doesn't count, since it's no reason for the camera to be on.
+spec fn Report.is_silent(self) -> Bool { @trigger is none and @picture is none }
 
 // A hint may come as the camera stops lingering, last two gaps, be confirmed by a wake that's up to
 // a gap late, and then wait for the camera. Or an exposure and its write may each take all of their
@@ -79,4 +80,9 @@ spec fn Driver.has_work(self) -> Bool {
 
 spec fn Driver.is_idle(self) -> Bool {
   @detector is :quiet and @pins == Pins {} and not @camera.is_powered and not @camera.is_occupied()
+}
+
+// How many of these false alarms still count.
+spec fn run_at(alarms: FalseAlarms, now: Duration) -> Int {
+  if now - alarms.last_at > 10m { 0 } else { alarms.count }
 }

@@ -29,6 +29,9 @@ pub type Direction = detector.Direction
 pub type Evidence = detector.Evidence
 pub type Reading = detector.Reading
 
+pub type Change = troubles.Change
+pub type Trouble = troubles.Trouble
+
 pub type Account = energy.Account
 pub type Draw = energy.Draw
 pub type Load = energy.Load
@@ -51,7 +54,14 @@ const survey_interval = 900ms
 const climate_interval = 10s
 
 // What happened in one step. Nearly always, it's nothing.
-pub data Report { trigger: Trigger?, picture: Picture? }
+pub data Report { trigger: Trigger?, picture: Picture?, wary: Change? = none }
+
+// Whether this trouble began or ended in the step.
+pub fn Report.change(self, trouble: Trouble) -> Change? {
+  match trouble {
+    :wary => @wary
+  }
+}
 
 // It's unique because it stands for the board. A copy wouldn't know about the other's flashes.
 pub unique type Driver {
@@ -127,6 +137,7 @@ pub unique type Driver {
 
 pub fn Driver.new(settings: Settings = Settings {}) -> Driver {
   claim result.is_on_schedule() and result.settings == settings and result.now() == 0s
+  claim every trouble: Trouble { not result.has(trouble) }
 
   Driver { settings }
 }
@@ -134,7 +145,12 @@ pub fn Driver.new(settings: Settings = Settings {}) -> Driver {
 // The time of the last wake, counted from when the driver was made.
 pub fn Driver.now(self) -> Span { @account.elapsed }
 
-pub fn Driver.is_wary(self) -> Bool { @false_alarms.is_wary() }
+// Whether this trouble holds, as of the last wake.
+pub fn Driver.has(self, trouble: Trouble) -> Bool {
+  match trouble {
+    :wary => @false_alarms.is_wary()
+  }
+}
 
 pub fn Driver.thresholds(self) -> Thresholds {
   claim @settings.bounds.lowest <= result.hint <= result.confirm <= @settings.bounds.highest
@@ -312,7 +328,7 @@ pub fn Driver.step(edit self) -> Report uses board.Board {
   // Unless it has just hung, the camera is on for any animal or picture, and for any hint that
   // doesn't find the trap wary. The flash charges whenever it's needed and the card allows.
   claim if not has_hung(result) {
-    if @camera.is_occupied() or (@detector is :following(_) and not @false_alarms.is_wary()) {
+    if @camera.is_occupied() or (@detector is :following(_) and not @has(:wary)) {
       @pins.is_camera_on
     }
   }
@@ -391,7 +407,7 @@ pub fn Driver.step(edit self) -> Report uses board.Board {
   // on when the camera is.
   claim @longest_step == max(old @longest_step, @now() - old @now())
   claim @silent_since
-    == if old @pins.is_camera_on and result.is_empty() { old @silent_since } else { @now() }
+    == if old @pins.is_camera_on and result.is_silent() { old @silent_since } else { @now() }
   claim if (old self).is_on_schedule() and (@pins.is_camera_on or @pins.is_charger_on) {
     @now() <= @silent_since + longest_silence(@settings) + @longest_step
   }
@@ -410,7 +426,7 @@ pub fn Driver.step(edit self) -> Report uses board.Board {
   }
 
   // Rule 7: while the trap is wary, only a confirmed animal switches the camera on.
-  claim if @false_alarms.is_wary() and @pins.is_camera_on and not old @pins.is_camera_on {
+  claim if @has(:wary) and @pins.is_camera_on and not old @pins.is_camera_on {
     @animal(result) is not none
   }
 
@@ -422,11 +438,32 @@ pub fn Driver.step(edit self) -> Report uses board.Board {
       @now()
     }
 
-  claim if @false_alarms.is_wary() and (@pins.is_camera_on or @pins.is_charger_on) {
+  claim if @has(:wary) and (@pins.is_camera_on or @pins.is_charger_on) {
     @camera.last_occupied is some(at) and (at == @now() or @now() - at < @settings.linger)
   }
 
+  // Rule 8: a trouble is reported exactly when the answer of `has` changes, so its reports take
+  // turns.
+  claim every trouble: Trouble {
+    match result.change(trouble) {
+      some(:began) => not (old self).has(trouble) and @has(trouble)
+      some(:ended) => (old self).has(trouble) and not @has(trouble)
+      none => @has(trouble) == (old self).has(trouble)
+    }
+  }
+
+  // A run of false alarms ends only after ten minutes without one. Each is the end of a pulse that
+  // was being followed, is never an animal, and is never learned.
+  claim (@false_alarms.count == run_at(old @false_alarms, @now())
+      and @false_alarms.last_at == old @false_alarms.last_at)
+    or (@false_alarms.count == min(run_at(old @false_alarms, @now()) + 1, 5)
+      and @false_alarms.last_at == @now()
+      and old @detector is :following(_)
+      and @animal(result) is none
+      and @background == old @background)
+
   spec previous_wake = @now()
+  was_wary = @has(:wary)
   @sleep()
   now = @now()
   @longest_step = proof_only(max(@longest_step, now - previous_wake))
@@ -441,10 +478,15 @@ pub fn Driver.step(edit self) -> Report uses board.Board {
   needs_flash = @filter.is_set_for_night()
   orders = @camera.advance(Situation { now, status, is_expecting, needs_flash }, @settings)
   @filter.advance(now, not is_hinted and not @camera.is_occupied(), @settings)
-  report = Report { trigger: orders.trigger, picture: orders.finished }
+  report = Report {
+    trigger: orders.trigger,
+    picture: orders.finished,
+    wary: troubles.change(was_wary, @false_alarms.is_wary()),
+  }
+
   @triggered_at = proof_only(if report.trigger is none { @triggered_at } else { now })
   @silent_since =
-    proof_only(if @pins.is_camera_on and report.is_empty() { @silent_since } else { now })
+    proof_only(if @pins.is_camera_on and report.is_silent() { @silent_since } else { now })
   if is_disturbing(@filter, @camera) {
     @disturbed_at = now
     @detector = detector.restless_from(now)

@@ -330,7 +330,7 @@ test "lone pulses leave the thresholds alone, and the fifth makes the trap wary"
   for count in 1..=6 {
     expect driver.hold(900, 1ms) + driver.hold(0, 4s) == []
     expect driver.thresholds() == Thresholds { hint: 80, confirm: 160 }
-    expect driver.false_alarms.is_wary() == (count >= 5)
+    expect driver.has(:wary) == (count >= 5)
   }
 }
 
@@ -379,4 +379,15 @@ test "the owner's longest gap sets how long a hint lasts, and when movement beco
 
   _ = driver.hold(1500, 1ms)
   expect driver.thresholds().hint == 2000
+}
+
+test "the end of wariness is reported though a shot comes at the same wake" {
+  var driver = settled()
+  for _ in 0..5 { _ = driver.hold(900, 1ms) + driver.hold(0, 4s) }
+  deadline = driver.false_alarms.last_at + 10m
+  _ = driver.hold(0, deadline - 3s - driver.now())
+  expect driver.hold(900, 1ms) == []
+  expect driver.hold(900, deadline - 10ms - driver.now()) + driver.hold(-900, 1ms) == []
+  expect driver.now() == deadline and driver.has(:wary)
+  expect driver.step() is Report { trigger: some(:shot(_)), wary: some(:ended), .. }
 }

@@ -86,6 +86,8 @@ pub fn Detector.observe(
   is_wary: Bool,
   settings: Settings,
 ) -> Finding {
+  proved require if is_wary and self is :following(pulse) { not pulse.has_ended }
+
   claim never allocates
 
   // A quiet detector takes every hint, and nothing less.

@@ -1,5 +1,13 @@
 // Notices the troubles that can go on for a long time without making a trigger.
 
+pub type Trouble = | wary
+pub type Change = began | ended
+
+pub fn change(held: Bool, holds: Bool) -> Change? {
+  if held == holds { return none }
+  if holds { Change.began } else { Change.ended }
+}
+
 // One false alarm is a glint of sun. This many, with none longer than `longest_lull` after the
 // last, are flickering leaves or a loose wire.
 const run_length = 5
@@ -21,4 +29,8 @@ pub fn FalseAlarms.add(edit self, now: Duration) {
   @last_at = now
 }
 
-pub fn FalseAlarms.is_wary(self) -> Bool { @count == run_length }
+pub fn FalseAlarms.is_wary(self) -> Bool {
+  claim result == (@count >= 5)
+
+  @count == run_length
+}

@@ -1,7 +1,8 @@
 // The whole driver on the simulated board, which panics if a rule of the hardware is broken.
 import random
 import trapwake {
-  Account, Bounds, Driver, Fate, Load, Miss, MissReason, Settings, Shot, Thresholds, Trigger,
+  Account, Bounds, Change, Driver, Fate, Load, Miss, MissReason, Settings, Shot, Thresholds,
+  Trigger, Trouble,
 }
 import trapwake/board { Board, Pins }
 import trapwake/scene { Glint, Scene, Spike, Visit, Weather }
@@ -16,12 +17,15 @@ const resting = Thresholds { hint: 80, confirm: 160 }
 
 fn fox(at: Duration, crossing: Duration = 2s) -> Visit { Visit { at, crossing, size: 35.0 } }
 
+data Notice { at: Duration, trouble: Trouble, change: Change }
+
 // A trap, and all that it has reported.
 type Trial {
   driver: Driver,
   board: Simulator,
   triggers: List<Trigger> = [],
   fates: List<Fate> = [],
+  notices: List<Notice> = [],
 }
 
 fn Trial.new(
@@ -38,12 +42,24 @@ fn Trial.run_until(edit self, end: Duration) {
       report = @driver.step()
       if report.trigger is some(trigger) { @triggers.push(trigger) }
       if report.picture is some(picture) { @fates.push(picture.fate) }
+      for trouble in Trouble.all {
+        if report.change(trouble) is some(change) {
+          @notices.push(Notice { at: @driver.now(), trouble, change })
+        }
+      }
     }
   }
 }
 
 fn Trial.subjects(self) -> List<Text> {
   @board.photos.map(photo => photo.subject?.name else "nothing")
+}
+
+// When a trouble began and when it ended, if that's all that has been reported.
+fn Trial.spell(self, trouble: Trouble) -> (Duration, Duration) {
+  expect @notices.map(notice => (notice.trouble, notice.change))
+    == [(trouble, Change.began), (trouble, Change.ended)]
+  (@notices[0].at, @notices[1].at)
 }
 
 fn Trial.misses(self) -> List<MissReason> {
@@ -164,16 +180,23 @@ fn hour_of(period: Duration) -> List<Duration> {
   List.filled_by(1h / period + 1, index => 20s + period * index)
 }
 
-test "an hour of a loose wire or of glints has the camera on for under 20 seconds" {
-  scene = each(
-    Scene([mild], spikes: hour_of(3.3s).map(at => Spike { at })),
-    Scene([mild], glints: hour_of(61s).map(at => Glint { at })),
+test "an hour of a loose wire or of glints has the camera on for under 20 seconds, and is reported" {
+  // The fifth pulse is given up on three seconds after its peak, and the last after its calm.
+  (scene, fifth_alarm, last_alarm) = each(
+    (Scene([mild], spikes: hour_of(3.3s).map(at => Spike { at })), 36.2s, 3617.6s),
+    (Scene([mild], glints: hour_of(61s).map(at => Glint { at })), 267.25s, 3620.4s),
   )
 
   var trial = Trial(scene)
   trial.run_until(1h + 20s)
   expect trial.board.meter.camera < 20s
   expect trial.triggers == [] and trial.driver.thresholds() == resting
+
+  // An idle trap wakes once a second.
+  trial.run_until(1h + 12m)
+  (began, ended) = trial.spell(:wary)
+  expect -20ms < began - fifth_alarm < 120ms
+  expect 10m < ended - last_alarm < 10m + 1.1s
 }
 
 fn bright_glints(times: [Duration]) -> List<Glint> { times.map(at => Glint { at, counts: 1500.0 }) }
@@ -208,7 +231,7 @@ test "spikes on either side stop pairing up once the trap is wary" {
   spikes =
     hour_of(2s).map(at => Spike { at, counts: if dice.chance(0.5) { 1000.0 } else { -1000.0 } })
   var trial = Trial(Scene([mild], spikes: spikes))
-  while not trial.driver.is_wary() and trial.driver.now() < 5m {
+  while not trial.driver.has(:wary) and trial.driver.now() < 5m {
     trial.run_until(trial.driver.now() + 1us)
   }
 
