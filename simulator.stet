@@ -23,6 +23,7 @@ pub type Fault =
   | card_fails
   | card_hangs
   | sensor_stuck
+  | comparator_chatters  // It ends every sleep that's on it at once, whatever the signal is.
 
 // A picture on the card, and the animal that was really in it.
 pub data Photo { shot: Shot, subject: Visit? }
@@ -71,6 +72,7 @@ pub Simulator is Board {
   fn sleep(edit self, limit: Span, threshold: Level?) {
     var slept = limit
     if threshold is some(level) {
+      if @fault == :comparator_chatters { return }
       slept = 0s
       while slept < limit and Int(@signal(@now() + slept)).abs() < level {
         slept = min(slept + comparator_step, limit)

@@ -260,12 +260,13 @@ test "an animal that comes during a slow write waits for it, and so does the cha
 }
 
 table symptoms(fault: Fault) -> (List<MissReason>, List<Fate>) {
-  :camera_dead    => ([:camera_not_ready], [])
-  :exposure_hangs => ([], [:camera_stuck])
-  :charger_dead   => ([:flash_not_ready], [])
-  :card_fails     => ([], [:card_failed])
-  :card_hangs     => ([], [:card_stuck])
-  :sensor_stuck   => ([], [])
+  :camera_dead         => ([:camera_not_ready], [])
+  :exposure_hangs      => ([], [:camera_stuck])
+  :charger_dead        => ([:flash_not_ready], [])
+  :card_fails          => ([], [:card_failed])
+  :card_hangs          => ([], [:card_stuck])
+  :sensor_stuck        => ([], [])
+  :comparator_chatters => ([], [:saved])
 }
 
 test "a fault has its symptoms, leaves nothing on, and is got over once it clears" {
@@ -280,7 +281,8 @@ test "a fault has its symptoms, leaves nothing on, and is got over once it clear
 
   trial.board.fault = none
   trial.run_until(10m + 10s)
-  expect trial.subjects() == ["badger"]
+  expect trial.subjects()
+    == if fault is :comparator_chatters { ["fox", "badger"] } else { ["badger"] }
 }
 
 test "the account agrees with the board's own meter, and the processor sleeps" {
