@@ -89,6 +89,9 @@ pub unique type Driver {
 
   // The last wake that found the camera off, or that had something to report.
   silent_since: ProofOnly<Duration> = proof_only(0s),
+
+  // How many sleeps in a row have been on the comparator, and have lasted under 50 ms.
+  brief_sleeps: ProofOnly<Int> = proof_only(0),
 }
   claim @disturbed_at <= @account.elapsed and @pins.motor == @filter.motor
   claim @pins.is_camera_on == @camera.is_powered and (@camera.is_powered or @camera.work is :idle)
@@ -128,6 +131,9 @@ pub unique type Driver {
   }
 
   claim if @camera.waiting is some(evidence) { @triggered_at < evidence.first.at }
+
+  // No comparator keeps the processor awake, since it can't cut more than 20 sleeps short in a row.
+  claim 0 <= @brief_sleeps <= 20
 
   // A new driver is on schedule, and stays so. That can't be a plain claim of the type, since the
   // clock moves at the start of a step, and the stages only catch up by its end.
@@ -425,6 +431,13 @@ pub fn Driver.step(edit self) -> Report uses board.Board {
       and (threshold is not none) == (old @detector is :quiet)
   }
 
+  // Every sleep that the comparator may have cut short is counted against the type's limit.
+  claim every Board.sleep(_, threshold) returned _ {
+    Board.lap.calls[1].result is some(asleep)
+      and @brief_sleeps
+        == if threshold is not none and asleep < 50ms { old @brief_sleeps + 1 } else { 0 }
+  }
+
   // Rule 7: while the trap is wary, only a confirmed animal switches the camera on.
   claim if @has(:wary) and @pins.is_camera_on and not old @pins.is_camera_on {
     @animal(result) is not none
@@ -516,6 +529,8 @@ inline fn Driver.sleep(edit self) {
   awake = Board.lap()
   Board.sleep(@sleep_limit(), threshold)
   asleep = Board.lap()
+  @brief_sleeps =
+    proof_only(if threshold is not none and asleep < 50ms { @brief_sleeps + 1 } else { 0 })
 
   // A wake is dated by its start, but it may have started or stopped the motor at its very end.
   @filter.end_wake(@now() + awake)
