@@ -82,6 +82,10 @@ spec fn Driver.is_idle(self) -> Bool {
   @detector is :quiet and @pins == Pins {} and not @camera.is_powered and not @camera.is_occupied()
 }
 
+spec fn Driver.trusts_comparator(self) -> Bool {
+  @comparator.brief_sleeps < 20 and @now() >= @comparator.rests_until
+}
+
 // How many of these false alarms still count.
 spec fn run_at(alarms: FalseAlarms, now: Duration) -> Int {
   if now - alarms.last_at > 10m { 0 } else { alarms.count }

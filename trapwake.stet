@@ -12,7 +12,7 @@ import ./core/detector { Detector, completes_pair, is_confirmation }
 import ./core/energy
 import ./core/filter { Filter }
 import ./core/settings
-import ./core/troubles { FalseAlarms }
+import ./core/troubles { Comparator, FalseAlarms }
 import ./core/tuner { Background }
 
 pub type BadBounds = settings.BadBounds
@@ -44,7 +44,8 @@ pub type Shot = camera.Shot
 pub type Trigger = camera.Trigger
 
 // How long the processor sleeps while it follows a pulse or has work in hand, while it waits for
-// the sensor to calm or the camera to linger, and when there's nothing to do.
+// the sensor to calm, the camera to linger or the comparator to rest, and when there's nothing to
+// do.
 const busy_sleep = 10ms
 const waiting_sleep = 50ms
 const idle_sleep = 1s
@@ -54,12 +55,18 @@ const survey_interval = 900ms
 const climate_interval = 10s
 
 // What happened in one step. Nearly always, it's nothing.
-pub data Report { trigger: Trigger?, picture: Picture?, wary: Change? = none }
+pub data Report {
+  trigger: Trigger?,
+  picture: Picture?,
+  wary: Change? = none,
+  chattering: Change? = none,
+}
 
 // Whether this trouble began or ended in the step.
 pub fn Report.change(self, trouble: Trouble) -> Change? {
   match trouble {
     :wary => @wary
+    :chattering => @chattering
   }
 }
 
@@ -75,6 +82,7 @@ pub unique type Driver {
   air: Temperature = 0,
   background: Background = Background(),
   false_alarms: FalseAlarms = FalseAlarms(),
+  comparator: Comparator = Comparator(),
   detector: Detector = detector.restless_from(0s),
   camera: Camera = Camera(),
   filter: Filter = Filter(),
@@ -89,9 +97,6 @@ pub unique type Driver {
 
   // The last wake that found the camera off, or that had something to report.
   silent_since: ProofOnly<Duration> = proof_only(0s),
-
-  // How many sleeps in a row have been on the comparator, and have lasted under 50 ms.
-  brief_sleeps: ProofOnly<Int> = proof_only(0),
 }
   claim @disturbed_at <= @account.elapsed and @pins.motor == @filter.motor
   claim @pins.is_camera_on == @camera.is_powered and (@camera.is_powered or @camera.work is :idle)
@@ -132,9 +137,6 @@ pub unique type Driver {
 
   claim if @camera.waiting is some(evidence) { @triggered_at < evidence.first.at }
 
-  // No comparator keeps the processor awake, since it can't cut more than 20 sleeps short in a row.
-  claim 0 <= @brief_sleeps <= 20
-
   // A new driver is on schedule, and stays so. That can't be a plain claim of the type, since the
   // clock moves at the start of a step, and the stages only catch up by its end.
   claim every pub method {
@@ -155,6 +157,7 @@ pub fn Driver.now(self) -> Span { @account.elapsed }
 pub fn Driver.has(self, trouble: Trouble) -> Bool {
   match trouble {
     :wary => @false_alarms.is_wary()
+    :chattering => @comparator.is_chattering
   }
 }
 
@@ -418,24 +421,52 @@ pub fn Driver.step(edit self) -> Report uses board.Board {
     @now() <= @silent_since + longest_silence(@settings) + @longest_step
   }
 
-  // Every step sleeps. With nothing to do, that's for a whole second unless the comparator trips.
+  // Every step sleeps. With nothing to do, that's for a whole second unless the comparator trips,
+  // or for 50 ms while it's resting.
   claim Board.sleep.calls.size == 1
   claim before Board.sleep(limit, threshold) {
-    limit >= 10ms and if (old self).is_idle() { limit == 1s and threshold is not none }
+    limit >= 10ms
+      and if (old self).is_idle() {
+        if (old self).trusts_comparator() {
+          limit == 1s and threshold is not none
+        } else {
+          limit == 50ms
+        }
+      }
   }
 
   // It sleeps for 10 ms exactly when there's work in hand, and otherwise for 50 ms or more.
   claim before Board.sleep(limit, threshold) {
     (limit == 10ms) == (old self).has_work()
       and if not (old self).has_work() { limit >= 50ms }
-      and (threshold is not none) == (old @detector is :quiet)
+      and (threshold is not none)
+        == (old @detector is :quiet
+          and not (old self).has_work()
+          and (old self).trusts_comparator())
   }
 
-  // Every sleep that the comparator may have cut short is counted against the type's limit.
+  // No comparator keeps the processor awake, since it can't cut more than 20 sleeps short in a row.
   claim every Board.sleep(_, threshold) returned _ {
     Board.lap.calls[1].result is some(asleep)
-      and @brief_sleeps
-        == if threshold is not none and asleep < 50ms { old @brief_sleeps + 1 } else { 0 }
+      and @comparator.brief_sleeps
+        == if threshold is not none and asleep < 50ms {
+          old @comparator.brief_sleeps + 1
+        } else {
+          0
+        }
+      and @comparator.brief_sleeps <= 20
+  }
+
+  // If the twentieth gives no hint, it's chattering, and rests for a minute. That's over at the
+  // first sleep on it that lasts 50 ms.
+  claim every Board.sleep(_, threshold) returned _ {
+    Board.lap.calls[1].result is some(asleep)
+      and if @comparator.brief_sleeps == 20 and @detector is not :following(_) {
+        @has(:chattering) and @comparator.rests_until == @now() + 1m
+      } else {
+        @has(:chattering) == ((old self).has(:chattering) and (threshold is none or asleep < 50ms))
+          and @comparator.rests_until == old @comparator.rests_until
+      }
   }
 
   // Rule 7: while the trap is wary, only a confirmed animal switches the camera on.
@@ -477,7 +508,8 @@ pub fn Driver.step(edit self) -> Report uses board.Board {
 
   spec previous_wake = @now()
   was_wary = @has(:wary)
-  @sleep()
+  was_chattering = @has(:chattering)
+  comparator_sleep = @sleep()
   now = @now()
   @longest_step = proof_only(max(@longest_step, now - previous_wake))
   @check_climate()
@@ -487,6 +519,8 @@ pub fn Driver.step(edit self) -> Report uses board.Board {
   @listen(status.signal)
 
   is_hinted = @detector is :following(_)
+  @comparator.record(now, comparator_sleep, is_hinted)
+
   is_expecting = is_hinted and not @false_alarms.is_wary()
   needs_flash = @filter.is_set_for_night()
   orders = @camera.advance(Situation { now, status, is_expecting, needs_flash }, @settings)
@@ -495,6 +529,7 @@ pub fn Driver.step(edit self) -> Report uses board.Board {
     trigger: orders.trigger,
     picture: orders.finished,
     wary: troubles.change(was_wary, @false_alarms.is_wary()),
+    chattering: troubles.change(was_chattering, @comparator.is_chattering),
   }
 
   @triggered_at = proof_only(if report.trigger is none { @triggered_at } else { now })
@@ -522,27 +557,32 @@ fn is_disturbing(filter: Filter, camera: Camera) -> Bool {
   filter.motor is not :off or camera.is_flashing()
 }
 
+// Returns how long the sleep lasted, if it was on the comparator.
+//
 // Left as a call, this adds a tenth to the time of a step.
-inline fn Driver.sleep(edit self) {
+inline fn Driver.sleep(edit self) -> Span? {
   // Unless the signal is quiet, it may well be over the threshold, and there'd be no sleep at all.
-  threshold: Level? = if @detector is :quiet { @thresholds().hint } else { none }
+  // And a busy sleep is so short that a healthy comparator would seem to be chattering.
+  limit = @sleep_limit()
+  is_on_comparator = @detector is :quiet and limit != busy_sleep and @comparator.is_usable(@now())
+  threshold: Level? = if is_on_comparator { @thresholds().hint } else { none }
   awake = Board.lap()
-  Board.sleep(@sleep_limit(), threshold)
+  Board.sleep(limit, threshold)
   asleep = Board.lap()
-  @brief_sleeps =
-    proof_only(if threshold is not none and asleep < 50ms { @brief_sleeps + 1 } else { 0 })
 
   // A wake is dated by its start, but it may have started or stopped the motor at its very end.
   @filter.end_wake(@now() + awake)
   if @disturbed_at == @now() { @disturbed_at += awake }
   energy.record(edit @account, awake, asleep, @pins, @camera.work is :writing(_, _))
   if is_disturbing(@filter, @camera) { @disturbed_at = @account.elapsed }
+  if is_on_comparator { asleep } else { none }
 }
 
 fn Driver.sleep_limit(self) -> Span {
   has_work = @camera.is_occupied() or @pins.is_charger_on or @pins.motor is not :off
   if has_work or @detector is :following(_) { return busy_sleep }
-  if @camera.is_powered or @detector is :restless(_) { waiting_sleep } else { idle_sleep }
+  is_waiting = @camera.is_powered or @detector is :restless(_) or not @comparator.is_usable(@now())
+  if is_waiting { waiting_sleep } else { idle_sleep }
 }
 
 fn Driver.check_climate(edit self) {

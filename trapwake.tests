@@ -6,11 +6,19 @@ shared type Bench {
   climate: Climate = Climate { air: 100, lux: 0 },
   elapsed: Span = 0s,
   longest_sleep: Span = 1s,
+  comparator_trips_after: Span = 1s,  // Whatever the signal is.
 }
 
 Bench is Board {
   fn lap(edit self) -> Span { replace(edit @elapsed, 0s) }
-  fn sleep(edit self, limit: Span, _threshold: Level?) { @elapsed += min(limit, @longest_sleep) }
+
+  fn sleep(edit self, limit: Span, threshold: Level?) {
+    @elapsed += min(
+      min(limit, @longest_sleep),
+      if threshold is none { limit } else { @comparator_trips_after },
+    )
+  }
+
   fn read(self) -> Status { @status }
   fn read_climate(self) -> Climate { @climate }
   fn set_pins(self, _pins: Pins) {}
@@ -390,4 +398,55 @@ test "the end of wariness is reported though a shot comes at the same wake" {
   expect driver.hold(900, deadline - 10ms - driver.now()) + driver.hold(-900, 1ms) == []
   expect driver.now() == deadline and driver.has(:wary)
   expect driver.step() is Report { trigger: some(:shot(_)), wary: some(:ended), .. }
+}
+
+// The steps, out of this many, that report a change in the comparator's trouble.
+fn Driver.chatter_reports(edit self, steps: Size, sleep: Span) -> List<(Int, Change)> {
+  Board.comparator_trips_after = sleep
+  var reports = List<(Int, Change)>()
+  for step in 1..=steps {
+    if @step().chattering is some(change) { reports.push((step, change)) }
+  }
+
+  reports
+}
+
+test "a chattering comparator rests for a minute, and is then tried again by the same rule" {
+  var driver = settled()
+  expect driver.chatter_reports(19, 0s) + driver.chatter_reports(1, 50ms) == []
+  expect driver.chatter_reports(20, 49_999us) == [(20, Change.began)]
+  for _ in 0..2 {
+    before = Board.sleep.calls.size
+    expect driver.chatter_reports(1220, 0s) == []
+    sleeps =
+      Board.sleep.calls[before..].map(call => (call.args.limit.ms(), call.args.threshold is none))
+    expect sleeps == List.filled(1200, (50, true)) + List.filled(20, (1000, false))
+  }
+
+  expect driver.chatter_reports(1201, 50ms) == [(1201, Change.ended)]
+}
+
+test "a hint starts the count of brief sleeps again" {
+  var driver = settled()
+  expect driver.chatter_reports(each(10, 19), 1ms) == []
+  _ = driver.hold(90, 1ms) + driver.hold(0, 1ms)
+  expect driver.chatter_reports(20, 1ms) == [(20, Change.began)]
+}
+
+type SleepMs = Int where 0 <= it <= 60
+
+test "any comparator leaves the processor 50 ms of sleep in every 21 wakes" (
+  pattern: List<SleepMs>,
+  brief_sleeps: u8,
+) {
+  // It cuts its sleeps to these lengths in turn, and can't touch the others.
+  lengths = List.filled(Int(brief_sleeps) % 25 + 1, 0ms) + pattern.map(length => 1ms * length)
+  var driver = settled(), wakes = List<Duration>()
+  for step in 0..200 {
+    Board.comparator_trips_after = lengths[step % lengths.size]
+    _ = driver.step()
+    wakes.push(driver.now())
+  }
+
+  for step in 21..200 { expect wakes[step] - wakes[step - 21] >= 50ms }
 }

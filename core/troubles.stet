@@ -1,6 +1,6 @@
 // Notices the troubles that can go on for a long time without making a trigger.
 
-pub type Trouble = | wary
+pub type Trouble = wary | chattering
 pub type Change = began | ended
 
 pub fn change(held: Bool, holds: Bool) -> Change? {
@@ -33,4 +33,36 @@ pub fn FalseAlarms.is_wary(self) -> Bool {
   claim result == (@count >= 5)
 
   @count == run_length
+}
+
+// A comparator that ends this many sleeps in a row this soon, for nothing, is given a rest.
+const most_brief_sleeps = 20
+const sound_sleep = 50ms
+const rest = 1m
+
+pub type Comparator {
+  pub readonly is_chattering: Bool = false,
+  pub readonly brief_sleeps: Int = 0,  // In a row, and all on the comparator.
+  pub readonly rests_until: Duration = 0s,
+} where 0 <= brief_sleeps <= most_brief_sleeps
+
+pub fn Comparator.new() -> Comparator { Comparator {} }
+
+pub fn Comparator.is_usable(self, now: Duration) -> Bool {
+  @brief_sleeps < most_brief_sleeps and now >= @rests_until
+}
+
+// Takes in the sleep that ended now. `slept` is its length, or none if it wasn't on the comparator.
+pub fn Comparator.record(edit self, now: Duration, slept: Duration?, is_hinted: Bool) {
+  proved require slept is none or @brief_sleeps < most_brief_sleeps
+
+  is_brief = slept is some(time) and time < sound_sleep
+  @brief_sleeps = if is_brief { @brief_sleeps + 1 } else { 0 }
+  if slept is not none and not is_brief { @is_chattering = false }
+
+  // A hint is followed without the comparator, so only the last sleep of a row can have given one.
+  if @brief_sleeps == most_brief_sleeps and not is_hinted {
+    @is_chattering = true
+    @rests_until = now + rest
+  }
 }

@@ -257,6 +257,9 @@ test "an animal that comes during a slow write waits for it, and so does the cha
   var trial = Trial(Scene([night], visits), hardware: Hardware { write: 4s })
   trial.run_until(40s)
   expect trial.subjects() == ["fox", "cub"]
+
+  // The many short sleeps of a write aren't the comparator's fault.
+  expect trial.notices == []
 }
 
 table symptoms(fault: Fault) -> (List<MissReason>, List<Fate>) {
@@ -283,6 +286,22 @@ test "a fault has its symptoms, leaves nothing on, and is got over once it clear
   trial.run_until(10m + 10s)
   expect trial.subjects()
     == if fault is :comparator_chatters { ["fox", "badger"] } else { ["badger"] }
+}
+
+test "an hour of a chattering comparator is reported, and costs neither the battery nor a fox" {
+  var trial = Trial(Scene([mild], [fox(30m)]))
+  trial.run_until(20s)
+  failed_at = trial.driver.now()
+  trial.board.fault = :comparator_chatters
+  trial.run_until(1h + 20s)
+  expect trial.board.meter.processor * 100 < trial.board.meter.elapsed
+  expect trial.subjects() == ["fox"] and trial.driver.has(:chattering)
+
+  mended_at = trial.driver.now()
+  trial.board.fault = none
+  trial.run_until(1h + 5m)
+  (began, ended) = trial.spell(:chattering)
+  expect began - failed_at == 100us * 20 and 0s < ended - mended_at <= 62s
 }
 
 test "the account agrees with the board's own meter, and the processor sleeps" {
