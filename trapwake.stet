@@ -12,7 +12,7 @@ import ./core/detector { Detector, completes_pair, is_confirmation }
 import ./core/energy
 import ./core/filter { Filter }
 import ./core/settings
-import ./core/troubles { Comparator, FalseAlarms }
+import ./core/troubles { Comparator, FalseAlarms, Offset }
 import ./core/tuner { Background }
 
 pub type BadBounds = settings.BadBounds
@@ -60,6 +60,7 @@ pub data Report {
   picture: Picture?,
   wary: Change? = none,
   chattering: Change? = none,
+  off_zero: Change? = none,
 }
 
 // Whether this trouble began or ended in the step.
@@ -67,6 +68,7 @@ pub fn Report.change(self, trouble: Trouble) -> Change? {
   match trouble {
     :wary => @wary
     :chattering => @chattering
+    :off_zero => @off_zero
   }
 }
 
@@ -83,6 +85,7 @@ pub unique type Driver {
   background: Background = Background(),
   false_alarms: FalseAlarms = FalseAlarms(),
   comparator: Comparator = Comparator(),
+  offset: Offset = Offset(),
   detector: Detector = detector.restless_from(0s),
   camera: Camera = Camera(),
   filter: Filter = Filter(),
@@ -158,6 +161,7 @@ pub fn Driver.has(self, trouble: Trouble) -> Bool {
   match trouble {
     :wary => @false_alarms.is_wary()
     :chattering => @comparator.is_chattering
+    :off_zero => @offset.is_off_zero
   }
 }
 
@@ -509,6 +513,7 @@ pub fn Driver.step(edit self) -> Report uses board.Board {
   spec previous_wake = @now()
   was_wary = @has(:wary)
   was_chattering = @has(:chattering)
+  was_off_zero = @has(:off_zero)
   comparator_sleep = @sleep()
   now = @now()
   @longest_step = proof_only(max(@longest_step, now - previous_wake))
@@ -530,6 +535,7 @@ pub fn Driver.step(edit self) -> Report uses board.Board {
     picture: orders.finished,
     wary: troubles.change(was_wary, @false_alarms.is_wary()),
     chattering: troubles.change(was_chattering, @comparator.is_chattering),
+    off_zero: troubles.change(was_off_zero, @offset.is_off_zero),
   }
 
   @triggered_at = proof_only(if report.trigger is none { @triggered_at } else { now })
@@ -598,6 +604,7 @@ fn Driver.check_climate(edit self) {
 fn Driver.listen(edit self, signal: i16) {
   reading = Reading { at: @now(), signal }
   @heard = proof_only(@heard + [reading])
+  @offset.observe(reading, @settings.bounds.lowest)
 
   // The trap's own noise is neither an animal nor background. And the camera takes one animal at a
   // time.

@@ -450,3 +450,38 @@ test "any comparator leaves the processor 50 ms of sleep in every 21 wakes" (
 
   for step in 21..200 { expect wakes[step] - wakes[step - 21] >= 50ms }
 }
+
+// Holds the signal until this time, and returns the wakes that report a change in the sensor's
+// trouble.
+fn Driver.offset_reports(edit self, signal: i16, end: Duration) -> List<(Duration, Change)> {
+  Board.status.signal = signal
+  var reports = List<(Duration, Change)>()
+  while @now() < end {
+    if @step().off_zero is some(change) { reports.push((@now(), change)) }
+  }
+
+  reports
+}
+
+test "a stuck sensor is reported after a minute, and its end at the first reading at rest" {
+  var driver = settled()
+  expect driver.offset_reports(0, 19s) + driver.offset_reports(32_000, 20s) == []
+  stuck_at = driver.now()
+  [(began, :began)] = driver.offset_reports(32_000, 200s) else panic("it wasn't reported once")
+  expect 1m <= began - stuck_at < 1m + 50ms and driver.has(:off_zero)
+
+  next_wake = driver.now() + 50ms
+  expect driver.offset_reports(0, 5m) == [(next_wake, Change.ended)] and not driver.has(:off_zero)
+}
+
+test "a sensor that recovers within the minute isn't reported" {
+  var driver = settled()
+  expect driver.offset_reports(0, 19s) + driver.offset_reports(32_000, 70s) == []
+  expect driver.offset_reports(0, 5m) == []
+}
+
+test "a sensor that rests away from zero is reported if that's as far as the lower bound" {
+  (signal, lowest, reports) = each((20, 30, 0), (-30, 30, 1), (29, 30, 0), (20, 20, 1))
+  var driver = settled(Settings { bounds: Bounds { lowest, highest: 2000 } })
+  expect driver.offset_reports(i16(signal), 10m).size == reports
+}

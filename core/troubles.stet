@@ -1,6 +1,8 @@
 // Notices the troubles that can go on for a long time without making a trigger.
+import ./detector { Reading }
+import ./settings { Level }
 
-pub type Trouble = wary | chattering
+pub type Trouble = wary | chattering | off_zero
 pub type Change = began | ended
 
 pub fn change(held: Bool, holds: Bool) -> Change? {
@@ -65,4 +67,26 @@ pub fn Comparator.record(edit self, now: Duration, slept: Duration?, is_hinted: 
     @is_chattering = true
     @rests_until = now + rest
   }
+}
+
+// No animal's pulse keeps to one side of zero for this long.
+const longest_pulse = 1m
+
+pub type Offset {
+  pub readonly is_off_zero: Bool = false,
+
+  // The first of the latest readings that have all been away from zero, on the same side.
+  first: Reading? = none,
+}
+
+pub fn Offset.new() -> Offset { Offset {} }
+
+pub fn Offset.observe(edit self, reading: Reading, lowest: Level) {
+  if reading.strength() < lowest {
+    @first = none
+  } else if not (@first is some(first) and (first.signal > 0) == (reading.signal > 0)) {
+    @first = reading
+  }
+
+  @is_off_zero = @first is some(first) and reading.at - first.at >= longest_pulse
 }

@@ -322,3 +322,24 @@ test "the account agrees with the board's own meter, and the processor sleeps" {
   expect Load.all.all(load => meter.time_on(load) > 0s)
   expect meter.processor * 2000 < meter.elapsed
 }
+
+test "the simulated board can show all three troubles at once" {
+  var trial = Trial(Scene([mild], glints: bright_glints([30s, 60s, 90s, 120s, 150s])))
+  trial.run_until(3m)
+  trial.board.fault = :comparator_chatters
+  trial.run_until(3m + 30s)
+  trial.board.fault = :sensor_stuck
+  trial.run_until(5m)
+  expect Trouble.all.all(trouble => trial.driver.has(trouble))
+
+  trial.board.fault = none
+  trial.run_until(15m)
+  expect trial.notices.map(notice => "{notice.trouble} {notice.change}") == [
+    "wary began",
+    "chattering began",
+    "off_zero began",
+    "off_zero ended",
+    "chattering ended",
+    "wary ended",
+  ]
+}
