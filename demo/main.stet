@@ -1,6 +1,6 @@
-// Runs a trap in a simulated meadow, and prints its triggers and its energy account. It takes the
-// number of days as an argument, which is 1 if it's left out.
-import trapwake { Account, Bounds, Driver, Evidence, Load, Settings, Trigger }
+// Runs a trap in a simulated meadow, and prints its triggers, its troubles and its energy account.
+// It takes the number of days as an argument, which is 1 if it's left out.
+import trapwake { Account, Bounds, Change, Driver, Evidence, Load, Settings, Trigger, Trouble }
 import trapwake/board { Board }
 import trapwake/scene { Scene }
 import trapwake/simulator { Simulator }
@@ -9,26 +9,41 @@ import ./meadow { meadow }
 // Four AA cells, in microwatt-hours.
 const battery = 12_000_000
 
-data Run { triggers: List<Trigger>, account: Account, board: Simulator }
+type Event = trigger(Trigger) | trouble(Duration, Trouble, Change)
+
+data Run { events: List<Event>, account: Account, board: Simulator }
 
 fn run(scene: Scene, settings: Settings, length: Duration) -> Run {
-  var driver = Driver(settings), board = Simulator(scene), triggers = List<Trigger>()
+  var driver = Driver(settings), board = Simulator(scene), events = List<Event>()
   with Board = edit board {
     while driver.now() < length {
       report = driver.step()
-      if report.trigger is some(trigger) { triggers.push(trigger) }
+      if report.trigger is some(trigger) { events.push(:trigger(trigger)) }
+      for trouble in Trouble.all {
+        if report.change(trouble) is some(change) {
+          events.push(:trouble(driver.now(), trouble, change))
+        }
+      }
+
       if report.picture is some(picture) and picture.fate is not :saved {
         Log.line("a picture was lost: {picture.fate}")
       }
     }
   }
 
-  Run { triggers, account: driver.account, board }
+  Run { events, account: driver.account, board }
 }
 
 fn time_of_day(at: Duration) -> Text {
   seconds = at.seconds()
   "{(seconds / 3600 % 24).zero_pad(2)}:{(seconds / 60 % 60).zero_pad(2)}:{(seconds % 60).zero_pad(2)}"
+}
+
+fn event_line(event: Event, scene: Scene) -> Text {
+  match event {
+    :trigger(trigger) => trigger_line(trigger, scene)
+    :trouble(at, trouble, change) => "{time_of_day(at)}  trouble  {trouble} {change}"
+  }
 }
 
 fn trigger_line(trigger: Trigger, scene: Scene) -> Text {
@@ -78,7 +93,7 @@ fn main() -> u8 {
 
   scene = meadow(days, 1)
   tuned = run(scene, Settings {}, 24h * days)
-  for trigger in tuned.triggers { Console.print(trigger_line(trigger, scene)) }
+  for event in tuned.events { Console.print(event_line(event, scene)) }
   Console.print("")
   print_account(tuned.account)
 
