@@ -155,6 +155,15 @@ test "a fox that comes two seconds after a glint has faded is photographed" {
   expect trial.subjects() == ["fox"]
 }
 
+test "a glint doesn't give the fox behind it the wrong direction" {
+  has_glint = each(true, false)
+  glints: List<Glint> = if has_glint { [Glint { at: 20s }] } else { [] }
+  var trial = Trial(Scene([mild], [Visit { ..fox(22s), is_from_left: false }], glints))
+  trial.run_until(30s)
+  [:shot(shot)] = trial.triggers else panic("there wasn't one shot")
+  expect shot.evidence.direction == if has_glint { :unknown } else { :right_to_left }
+}
+
 test "an animal is photographed however soon it follows the calm after a glint" (
   delay: Percent,
   slowness: Percent,
