@@ -164,14 +164,15 @@ test "a glint doesn't give the fox behind it the wrong direction" {
   expect shot.evidence.direction == if has_glint { :unknown } else { :right_to_left }
 }
 
-test "an animal is photographed however soon it follows the calm after a glint" (
+test "an animal is photographed however soon it follows a glint's calm, and never as going the wrong way" (
   delay: Percent,
   slowness: Percent,
   size: Percent,
   is_from_left: Bool,
   is_night: Bool,
+  is_glint_above: Bool,
 ) {
-  // The glint is over at 11 s. NOTES.md has what a far brighter one or a slower animal can cost.
+  // The glint is over at 11 s. README.md has what a far brighter one or a slower animal can cost.
   visit = Visit {
     at: between(11.6s, 15s, delay),
     crossing: between(1s, 4s, slowness),
@@ -179,9 +180,12 @@ test "an animal is photographed however soon it follows the calm after a glint" 
     is_from_left,
   }
 
-  var trial = Trial(Scene([if is_night { night } else { day }], [visit], [Glint { at: 10s }]))
+  glint = Glint { at: 10s, counts: if is_glint_above { 900.0 } else { -900.0 } }
+  var trial = Trial(Scene([if is_night { night } else { day }], [visit], [glint]))
   trial.run_until(25s)
   expect trial.subjects() == ["fox"] and trial.misses() == []
+  expect trial.board.photos[0].shot.evidence.direction
+    != if is_from_left { :right_to_left } else { :left_to_right }
 }
 
 // The times from 20 s on, for an hour.
