@@ -184,7 +184,13 @@ fn follow(
     second: reading,
     thresholds,
     air,
-    direction: direction(pulse.peak.signal, air, settings.coat_temperature),
+
+    // With calm between them, the first pulse may have been a glint, and not the animal's.
+    direction: if pulse.has_ended {
+      :unknown
+    } else {
+      direction(pulse.peak.signal, air, settings.coat_temperature)
+    },
   }
 
   (restless_from(reading.at), :animal(evidence))

@@ -69,6 +69,16 @@ test "a lone pulse gives way to a lower one only after half a second of calm" {
   expect later.first.signal == 400 and later.hinted_at == 0s
 }
 
+test "half a second of calm between the pulses leaves the direction unknown" {
+  expect findings([900, 0, 0, 0, 0, -400]) is [:animal(Evidence { direction: :left_to_right, .. })]
+  expect findings([900, 0, 0, 0, 0, 0, -150, -400])
+    is [:animal(Evidence { direction: :unknown, .. })]
+
+  // This calm came before the pair.
+  expect findings([900, 0, 0, 0, 0, 0, 400, -400])
+    is [:false_alarm, :animal(Evidence { direction: :left_to_right, .. })]
+}
+
 test "a weak pulse doesn't take the place of one that's waiting for its pair" {
   expect findings([900, 0, 0, 0, 0, 0, 199, 0, -400]) is [:animal(_)]
 }
