@@ -253,6 +253,28 @@ test "spikes on either side stop pairing up once the trap is wary" {
   expect before > 0 and trial.triggers.size == before
 }
 
+// A night that's lit by headlights for this long.
+fn headlights(at: Duration, length: Duration) -> List<Weather> {
+  dark = Weather { ..mild, lux: 0.0 }
+  lit = Weather { ..mild, lux: 500.0 }
+  [
+    Weather { ..dark, at: at - 1us },
+    Weather { ..lit, at },
+    Weather { ..lit, at: at + length },
+    Weather { ..dark, at: at + length + 1us },
+  ]
+}
+
+test "a fox that comes just after headlights is photographed with the flash" {
+  // The light is read a little after 20 s.
+  var trial = Trial(Scene(headlights(20s, 1s), [fox(23.5s)]))
+  trial.run_until(5s)
+  motor_before = trial.board.meter.motor
+  trial.run_until(1m)
+  expect trial.triggers is [:shot(Shot { has_flash: true, .. })] and trial.subjects() == ["fox"]
+  expect trial.board.meter.motor == motor_before
+}
+
 test "a ringing sensor makes no pictures, unless the settling time is set too short for it" {
   weather = [Weather { ..day, at: 20s }, Weather { ..night, at: 25s }]
   scene = Scene(weather, [Visit { at: 45s }])
