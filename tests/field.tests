@@ -275,6 +275,21 @@ test "a fox that comes just after headlights is photographed with the flash" {
   expect trial.board.meter.motor == motor_before
 }
 
+test "no light that passes in under ten seconds moves the filter, or costs a fox its flash" (
+  start: Percent,
+  length: Percent,
+  delay: Percent,
+) {
+  at = between(5s, 25s, start)
+  visit = fox(at + between(0s, 20s, delay))
+  var trial = Trial(Scene(headlights(at, between(0s, 9.9s, length)), [visit]))
+  trial.run_until(4s)
+  motor_before = trial.board.meter.motor
+  trial.run_until(1m)
+  expect trial.triggers is [:shot(Shot { has_flash: true, .. })]
+  expect trial.board.meter.motor == motor_before
+}
+
 test "a ringing sensor makes no pictures, unless the settling time is set too short for it" {
   weather = [Weather { ..day, at: 20s }, Weather { ..night, at: 25s }]
   scene = Scene(weather, [Visit { at: 45s }])
