@@ -89,10 +89,10 @@ test "the flash's ringing makes no picture, and doesn't raise the thresholds" {
 
 test "the motor waits for an animal's picture, and its own noise makes none" {
   var driver = settled()
-  _ = driver.hold(0, 5s)
   Board.climate.lux = 500
+  _ = driver.hold(0, 15s)
   _ = driver.hold(900, 2500ms)
-  expect driver.now() > 10.1s and driver.pins.motor == :off
+  expect driver.now() > 20.1s and driver.pins.motor == :off
   expect driver.hold(-900, 1ms) is [:shot(Shot { has_flash: true, .. })]
 
   _ = driver.hold(0, 20ms)
@@ -309,10 +309,11 @@ test "the climate is read every ten seconds, however often the processor wakes" 
 
 test "the flash isn't taken for daylight" {
   var driver = settled()
-  _ = driver.hold(0, 5s)
-  expect driver.swing() is [:shot(Shot { has_flash: true, .. })] and driver.now() < 10s
+  Board.climate.lux = 500
+  _ = driver.hold(0, 15s)
+  expect driver.swing() is [:shot(Shot { has_flash: true, .. })] and driver.now() < 20s
 
-  // The exposure lasts past the time for the next reading.
+  // The exposure lasts past the time for the next reading, which would be the second bright one.
   Board.status.camera = :busy
   Board.climate.lux = 50_000
   _ = driver.hold(0, 2s)
@@ -366,11 +367,11 @@ test "the owner's light levels and travel time move the filter" {
   expect driver.filter.is_set_for_night() and driver.account.motor == 350ms
 
   Board.climate.lux = 200
-  _ = driver.hold(0, 12s)
+  _ = driver.hold(0, 22s)
   expect driver.filter.is_set_for_night()
 
   Board.climate.lux = 201
-  _ = driver.hold(0, 12s)
+  _ = driver.hold(0, 22s)
   expect not driver.filter.is_set_for_night() and driver.account.motor == 700ms
 }
 

@@ -7,6 +7,7 @@ type Position = unknown | day | night
 
 pub type Filter {
   is_dark: Bool = false,
+  was_bright: Bool = false,       // Whether the last light reading was above `dawn_lux`.
   position: Position = :unknown,  // Where it is, or is on its way to.
   pub readonly motor: Motor = :off,
 
@@ -20,7 +21,10 @@ pub fn Filter.new() -> Filter { Filter {} }
 pub fn Filter.is_set_for_night(self) -> Bool { @position is :night }
 
 pub fn Filter.see_light(edit self, lux: u32, settings: Settings) {
-  @is_dark = if @is_dark { lux <= settings.dawn_lux } else { lux < settings.dusk_lux }
+  // One bright reading may be headlights.
+  is_bright = lux > settings.dawn_lux
+  @is_dark = if @is_dark { not (is_bright and @was_bright) } else { lux < settings.dusk_lux }
+  @was_bright = is_bright
 }
 
 pub fn Filter.advance(edit self, now: Duration, may_start: Bool, settings: Settings) {

@@ -18,7 +18,18 @@ test "the filter is moved at the start, since it could be anywhere" {
 }
 
 test "flickering twilight doesn't move it back and forth" {
-  expect moves([500, 10, 9, 30, 9, 31, 10]) == [:to_day, :off, :to_night, :off, :off, :to_day, :off]
+  expect moves([500, 10, 9, 30, 9, 31, 31, 10])
+    == [:to_day, :off, :to_night, :off, :off, :off, :to_day, :off]
+}
+
+test "night ends only at the second bright reading in a row" {
+  expect moves([0, 500, 0, 500, 0]) == [:to_night, :off, :off, :off, :off]
+  expect moves([0, 500, 20, 500]) == [:to_night, :off, :off, :off]
+  expect moves([0, 500, 30, 500]) == [:to_night, :off, :off, :off]
+  expect moves([0, 500, 500]) == [:to_night, :off, :to_day]
+
+  // The day before doesn't count.
+  expect moves([500, 0, 500, 500]) == [:to_day, :to_night, :off, :to_day]
 }
 
 test "it waits for leave to start, and then runs for the whole of its travel" {

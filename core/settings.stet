@@ -54,7 +54,7 @@ pub data Settings {
   // How long an exposure or a write may take before the camera's power is cut.
   picture_timeout: Span = 5s,
 
-  // Night begins below `dusk_lux`, and lasts until the light is above `dawn_lux`.
+  // Night begins below `dusk_lux`, and lasts until two readings in a row are above `dawn_lux`.
   dusk_lux: u32 = 10,
   dawn_lux: u32 = 30,
 
