@@ -62,7 +62,8 @@ pub fn Camera.confirm(edit self, evidence: Evidence) {
   @waiting = evidence
 }
 
-pub fn Camera.advance(edit self, situation: Situation, settings: Settings) -> Orders {
+// Left as a call, this adds half to the time of the driver's step.
+pub inline fn Camera.advance(edit self, situation: Situation, settings: Settings) -> Orders {
   claim never allocates
 
   // A confirmed animal waits until it's reported, as a shot or as a miss.
