@@ -452,6 +452,18 @@ test "any comparator leaves the processor 50 ms of sleep in every 21 wakes" (
   for step in 21..200 { expect wakes[step] - wakes[step - 21] >= 50ms }
 }
 
+test "the worst comparator that isn't chattering has the processor awake for 3.8% of the time" {
+  var driver = settled()
+  before = driver.account
+  for step in 1..=2000 {
+    Board.elapsed = 100us
+    expect driver.chatter_reports(1, if step % 20 == 0 { 50ms } else { 0s }) == []
+  }
+
+  expect driver.account.processor - before.processor == 200ms
+  expect driver.now() - before.elapsed == 5200ms
+}
+
 // Holds the signal until this time, and returns the wakes that report a change in the sensor's
 // trouble.
 fn Driver.offset_reports(edit self, signal: i16, end: Duration) -> List<(Duration, Change)> {
