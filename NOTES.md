@@ -3,6 +3,10 @@
 ## Open questions
 SPEC.md names no hardware. The driver assumes one signed reading (the left element minus the right), a comparator that can wake the processor, and a card that shares the camera's power. Its default times and levels suit the simulated board, and need measuring on a real one.
 
+1. **Should spikes that pair up count toward wariness?** They don't, since a confirmed pair is an animal. So a wire whose spikes strictly alternate sides every 2 s never makes a false alarm. It gets 895 pictures in an hour, with the camera on throughout and no trouble reported, which empties four AA cells in under a day. Counting a pair with calm between its pulses as a false alarm too would cure that, and would let faint, slow animals make the trap wary.
+2. **Is 96% asleep enough for rule 6?** A comparator that ends 19 sleeps at once and every twentieth after 50 ms is never chattering. With wakes of 100 µs it has the processor awake for 3.8% of the time, and makes no report. Counting brief sleeps in a second, and not in a row, would catch it.
+3. **May the 10 ms sleeps do without the comparator?** They do, since they're all under 50 ms, and 20 of them in a slow write would have a healthy comparator reported as chattering. A hint can be 10 ms later while the trap has work in hand. The alternative is to count only the sleeps that end before their limit.
+
 ## Rules that always hold
 1. No picture is taken until a pair of pulses has confirmed an animal, and the camera is ready.
 2. The trap's own flash or filter motor never causes a picture.
@@ -22,7 +26,7 @@ SPEC.md names no hardware. The driver assumes one signed reading (the left eleme
 - The comparator is **chattering** after 20 sleeps in a row that were on it, lasted under 50 ms and gave no hint. The driver does without it for a minute, reading the sensor every 50 ms when it's quiet, and then tries it again by the same rule. That's over at the first sleep on it that lasts 50 ms or more.
 - The sensor is **off zero** once every reading for a minute has been on the same side of zero, and at least the lower bound from it. That's over at the first reading that isn't. It's only reported.
 - After a strong pulse or the trap's own noise, the signal has to be calm for half a second before another animal counts. If it never calms, the trap listens again after ten seconds, so grass that beats the owner's upper bound does get photographed.
-- A lone pulse waits `max_gap` for its pair. After half a second of calm, a strong pulse on the same side takes its place, and it counts as a false alarm.
+- Unless the trap is wary, a lone pulse waits `max_gap` for its pair. After half a second of calm, a strong pulse on the same side takes its place, and it counts as a false alarm.
 - The second pulse has to be at least a third of the first, which rules out a glint of sun and its rebound.
 - In air that's hotter than the coat, the pulses come in the other order, and the direction allows for that. Within two degrees of the coat, the direction is `unknown`. So it is if there was half a second of calm between the pulses.
 - The sensor is ignored while a confirmed animal waits for the camera.

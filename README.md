@@ -2,7 +2,7 @@
 A driver for a wildlife camera trap. It reads a two-element heat sensor, tunes its thresholds to the air's temperature and to waving grass, and wakes the camera in stages:
 
 1. **Asleep.** A comparator watches the sensor, and the processor wakes once a second to measure the background.
-2. **Hint.** One pulse starts the slow camera and, at night, the flash charger.
+2. **Hint.** One pulse starts the slow camera and, at night, the flash charger, unless the trap is wary (see Troubles).
 3. **Confirmation.** A matching pulse from the other element gives the animal's direction, and trips the shutter as soon as the camera is ready. If the animal has left by then, you get a miss with its reason, and not a picture of its tail.
 4. **Write.** The picture goes to the card with its evidence, while the charger waits.
 
@@ -10,7 +10,7 @@ A driver for a wildlife camera trap. It reads a two-element heat sensor, tunes i
 Add the package with `stet add PATH/TO/THIS/FOLDER wild/trapwake`. This program runs the driver on the simulated board that comes with it:
 
 ```stet
-import wild/trapwake { Bounds, Driver, Settings }
+import wild/trapwake { Bounds, Driver, Settings, Trouble }
 import wild/trapwake/board { Board }
 import wild/trapwake/scene { Scene, Visit, Weather }
 import wild/trapwake/simulator { Simulator }
@@ -28,6 +28,9 @@ fn main() {
       }
 
       if report.picture is some(picture) { Console.print("picture {picture.fate}") }
+      for trouble in Trouble.all {
+        if report.change(trouble) is some(change) { Console.print("{trouble} {change}") }
+      }
     }
   }
 
@@ -35,18 +38,33 @@ fn main() {
 }
 ```
 
-For a board of your own, provide the seven operations in [board.stet](board.stet), and set its times and levels in `Settings` ([core/settings.stet](core/settings.stet)). Above all, `settle` has to be as long as your sensor rings after a flash or the motor, and `picture_timeout` well over your card's slowest write. The simulator panics if a write that hasn't hung loses its power. `Draw` has the power figures that price the energy account. Leave the card to the driver, which can't stop the charger for a write that you start between steps.
+For a board of your own, provide the seven operations in [board.stet](board.stet), and set its times and levels in `Settings` ([core/settings.stet](core/settings.stet)). Above all, `settle` has to be as long as your sensor rings after a flash or the motor, and `picture_timeout` well over your card's slowest write. Round a sleep up to your timer's tick, since 50 ms sleeps that end a little early look like a chattering comparator. The simulator panics if a write that hasn't hung loses its power. `Draw` has the power figures that price the energy account. Leave the card to the driver, which can't stop the charger for a write that you start between steps.
+
+## Troubles
+A step reports each of these once when it begins and once when it ends, and `driver.has(trouble)` says whether it holds now. [NOTES.md](NOTES.md) has their exact rules.
+
+| Trouble | What it means | What the driver does | To simulate it |
+|-|-|-|-|
+| `wary` | Hint after hint has come to nothing | Starts the camera only at a confirmation, so more fast animals are misses | Give the `Scene` glints or spikes |
+| `chattering` | The comparator keeps tripping on nothing | Reads the sensor every 50 ms, and tries the comparator again each minute | `fault = :comparator_chatters` |
+| `off_zero` | The sensor has been stuck on one side of zero for a minute | Only reports it | `fault = :sensor_stuck` |
+
+## Limits
+- A sensor that dies at zero can't be told from a still night.
+- A faint or very slow animal just after a glint may be lost, with no miss. So may any animal whose pulses meet a spike. A wire that spikes every 3.3 s costs about half of the foxes.
+- A close herd is learned as grass. Eight deer with under half a second between them get one picture, and a fox four minutes later gets none. A lower upper bound trades that for more pictures of grass.
+- Each false alarm before the trap is wary has the camera on for about 3 s. One just over every ten minutes empties four AA cells in five months, and four at a time do in six weeks.
 
 ## The demo
     stet build demo/main.stet -o tmp/demo
     tmp/demo        # or tmp/demo 60, for 60 days
 
-It prints each trigger in a simulated meadow with its evidence, then the energy account, and then a comparison. This is for 60 days:
+It prints each trigger in a simulated meadow with its evidence, and any trouble as it begins and ends, then the energy account, and then a comparison. This is for 60 days:
 
     Tuned thresholds: 657 of 720 animals, 0 empty pictures, 475 days on four AA cells
-    Fixed thresholds: 684 of 720 animals, 54,357 empty pictures, 21 days on four AA cells
+    Fixed thresholds: 662 of 720 animals, 4,151 empty pictures, 228 days on four AA cells
 
-The processor sleeps 99.99% of that time. A step takes 10 to 15 ns on a desktop processor, with a board that does no work. These figures come from the simulation, and the driver hasn't met a real sensor.
+The tuned trap meets no trouble there, and its processor sleeps 99.99% of the time. A step takes 20 to 30 ns on a desktop processor, with a board that does no work. These figures come from the simulation, and the driver hasn't met a real sensor.
 
 ## What's proved
 These are proved of `Driver.step`, for any settings and whatever the board answers. The numbers are those of the rules in [NOTES.md](NOTES.md).
@@ -58,27 +76,33 @@ These are proved of `Driver.step`, for any settings and whatever the board answe
 5. **No animal is dropped once it's confirmed.**
    - It's shot at the first wake that finds the camera free and ready, and the flash charged if the filter is set for the night. If it has left the frame by then, it's reported as a miss, with the true reason, and is never shot.
    - A quiet driver takes every hint, and never passes over a second pulse that matches the first one's peak. Once it's done with a hint, the sensor has settled and no animal is waiting, half a second of calm makes it quiet again.
-   - The camera is on for every hint and waiting animal, except at the one wake that resets it after a hang. At night the flash charges too, whenever no picture is in hand and the card allows.
+   - The camera is on for every waiting animal, and for every hint unless the trap is wary, except at the one wake that resets it after a hang. At night the flash charges too, whenever no picture is in hand and the card allows.
    - Each picture is written at most once, as soon as the camera has it and the card is free. Its fate is reported once, and is what the board said or the part that timed out.
 6. **Nothing stays on.**
    - One hint lasts for at most twice `max_gap`. The camera is never on for more than 17 s, plus the longest step so far, without a shot, a miss or a picture's fate being reported. That's with the default settings, and `longest_silence` in [terms.stet](terms.stet) has the formula. The charger is on only while the camera is.
-   - Every step asks to sleep: for 10 ms while there's work in hand, for a second when there's nothing to do, and otherwise for at least 50 ms. It ends if the board's operations do, and no sum or conversion in it can overflow.
+   - Every step asks to sleep: for 10 ms while there's work in hand, for a second when there's nothing to do and the comparator isn't resting, and otherwise for at least 50 ms. It ends if the board's operations do, and no sum or conversion in it can overflow.
+   - Of any 21 sleeps in a row, at least one lasts 50 ms or is out of the comparator's reach. After 20 that it cut under 50 ms, unless the last gave a hint, it's chattering and isn't used for a minute. That trouble ends at the first sleep on it that lasts 50 ms.
+7. **While the trap is wary,** the camera is switched on only for a confirmed animal. It and the charger stay on only for an animal or its picture, and for `linger` after. All of rule 5 holds then too. The trap is wary from the fifth false alarm of a run until ten minutes pass without one, and a false alarm is never a confirmation and never moves the background.
+8. **Reports of trouble.** A new driver has none, and a step reports that one began or ended exactly when the answer of `has` changes. So each trouble's reports take turns.
 
 ### Where the proofs stop
 - They're about the driver's calls to the board. They take it that the laps and the status are true, that the pins are obeyed, and that your sensor stops ringing within `settle`.
 - A reading and a shot are dated by the start of their wake. "Left the frame" means `gaps_in_frame` gaps after the confirmation, by that clock.
-- Rule 6 limits each spell that the camera is on, and not how often a new hint starts another. Pulses that keep beating the upper bound can have it on nearly all the time (see the open questions in NOTES.md). A comparator that keeps tripping can cut every quiet sleep short.
+- Rule 6 limits each spell that the camera is on, and not how often a new hint starts another. Wariness does that, but which hints are false alarms is only tested. Spikes that always pair up can still keep the camera on (see the open questions in NOTES.md).
+- The limit on the comparator is a count of sleeps. The share of time asleep also depends on how long a wake takes, and is only tested.
 - Which way the thresholds move is proved of the tuner, and that a hint can't renew itself is proved of the detector. That the step doesn't undo those is only tested.
 - Rule 5 starts at a confirmation. Whether an animal gets that far is only tested, and one that doesn't makes no miss. A confirmation is any two readings that match, so they may be from two different things, such as a glint and an animal.
 
 ## What's only tested
 On simulated boards:
-- Following a pulse to its peak, telling animals from grass and glints, catching an animal just after a glint, and the direction.
+- Following a pulse to its peak, telling animals from grass and glints, catching an animal just after a glint, and the direction, including when it's `unknown`.
+- Which hints are false alarms, and that a wary trap doesn't pair separate spikes.
+- When the sensor is off zero.
 - The thresholds' values, what's learned as background, and how fast that fades. That covers a lone animal leaving the thresholds alone, and waving grass raising them whatever `max_gap` is.
-- Which way the filter moves at dusk and dawn, and so whether the flash is used.
-- Getting over six kinds of hardware fault, and that a sensor that drifts or crackles stops starting the camera.
+- Which way the filter moves at dusk and dawn, and so whether the flash is used. That covers headlights.
+- Getting over seven kinds of hardware fault, and that a sensor that drifts or crackles stops starting the camera.
 - The share of time asleep, and the energy account, against the board's own meter.
 
-A board that answers at random checks the main proved rules a second way, from its own record of what happened.
+A board that answers at random checks the main proved rules a second way, from its own record of what happened. Another does that for the reports of trouble.
 
 Settings that contradict each other, such as a `min_gap` above `max_gap`, are caught at run time by a panic. `Bounds(lowest, highest)` fails instead, for numbers that come from outside.

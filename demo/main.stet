@@ -97,7 +97,7 @@ fn main() -> u8 {
   Console.print("")
   print_account(tuned.account)
 
-  // Bounds with no room between them make an ordinary trap.
+  // Bounds with no room between them make a trap that can't tune itself.
   fixed = run(scene, Settings { bounds: Bounds { lowest: 100, highest: 100 } }, 24h * days)
   Console.print("\nTuned thresholds: {summary(tuned)}")
   Console.print("Fixed thresholds: {summary(fixed)}")
