@@ -3,9 +3,7 @@
 ## Open questions
 SPEC.md names no hardware. The driver assumes one signed reading (the left element minus the right), a comparator that can wake the processor, and a card that shares the camera's power. Its default times and levels suit the simulated board, and need measuring on a real one.
 
-1. **Should spikes that pair up count toward wariness?** They don't, since a confirmed pair is an animal. So a wire whose spikes strictly alternate sides every 2 s never makes a false alarm. It gets 895 pictures in an hour, with the camera on throughout and no trouble reported, which empties four AA cells in under a day. Counting a pair with calm between its pulses as a false alarm too would cure that, and would let faint, slow animals make the trap wary.
-2. **Is 96% asleep enough for rule 6?** A comparator that ends 19 sleeps at once and every twentieth after 50 ms is never chattering. With wakes of 100 µs it has the processor awake for 3.8% of the time, and makes no report. Counting brief sleeps in a second, and not in a row, would catch it.
-3. **May the 10 ms sleeps do without the comparator?** They do, since they're all under 50 ms, and 20 of them in a slow write would have a healthy comparator reported as chattering. A hint can be 10 ms later while the trap has work in hand. The alternative is to count only the sleeps that end before their limit.
+1. **Should the herd limit hold when encounters are set to be short?** It does. By places alone, an `encounter_gap` under a second or so would make every swing of violent grass place 1 of a new encounter, so it would never be learned, and would fill the card with the camera on throughout. So the limit also applies to the animals since the signal was last calm for half a second, whatever their encounters. With such a gap, 25 deer in close file get 20 pictures, as they do by default. The alternative is 25, and no limit on grass.
 
 ## Rules that always hold
 1. No picture is taken until a pair of pulses has confirmed an animal, and the camera is ready.
@@ -16,16 +14,26 @@ SPEC.md names no hardware. The driver assumes one signed reading (the left eleme
 6. The processor sleeps almost all the time, and nothing that's broken keeps the camera or the charger on. No comparator, however faulty, keeps it awake.
 7. While the trap is wary, the camera is never switched on without a confirmed animal. Rule 5 still holds.
 8. Each trouble's reports take turns, begun and then ended, and always agree with what the driver says holds now.
+9. Every shot and miss belongs to exactly one encounter. Each encounter that ends is reported once, in order, and its summary agrees exactly with the shots, misses and pictures' fates that were reported for it.
+
+Following a herd weakens none of these.
 
 ## Other rules
+- A confirmation begins an **encounter** if none is open, and otherwise joins the open one. Nothing else begins or prolongs one. Encounters are numbered from 1, and so are the places in each. Both numbers go to the card with the picture.
+- An encounter ends at the first wake that's more than `encounter_gap` (a minute, and it may be zero) after its last confirmation, and that begins with no animal waiting and no picture in hand. A confirmation at that very wake begins the next. An open encounter keeps nothing switched on, and costs no wake.
+- In the open encounter's summary, an animal that's still waiting for the camera gives the time of the last confirmation, but isn't counted until it's shot or missed.
+- An animal is **large** if its first pulse's peak is at least `large_factor` (a whole number, four by default) times the confirm threshold in its evidence.
+- After a large animal whose place is below `herd_limit` (20), shot or missed, the trap **expects a follower**, even if it's wary. That lasts through five seconds from the confirmation, or until it takes a hint or is quiet again. See also question 1.
+- While it expects one, nothing is learned as background, and a reading is a hint with no calm before it if it's on the side of that animal's first pulse and reaches what made that animal large. It has to be later than that animal's shot or miss, by the driver's clock. The usual rules take it from there.
 - A pulse that reaches the hint threshold but not the confirm one is background, and raises both thresholds at once. The background halves in about three minutes.
-- Strong movement that goes on after a confirmation or a lone pulse is background too, after `max_gap` or five seconds, whichever is less. If it keeps to one side of zero, as a slow animal's second pulse does, it gets twice `max_gap`. So a herd or a grazing deer gets few pictures, and the trap is less sensitive for some minutes afterward.
+- Strong movement that goes on after a confirmation or a lone pulse is background too, after `max_gap` or five seconds, whichever is less. If it keeps to one side of zero, as a slow animal's second pulse does, it gets twice `max_gap`. That's put off while a follower is expected. So a file of small animals, or a herd past its limit, leaves the trap less sensitive for some minutes afterward.
 - A hint that's given up on, such as a lone pulse, is a false alarm. It's never learned as background.
 - The trap is **wary** from the fifth false alarm in a run, each within ten minutes of the last, until the first wake more than ten minutes after the last. An animal neither ends a run nor adds to it.
 - While it's wary, a hint neither starts the camera or the charger nor keeps them on, which is the owner's exception to SPEC.md. Half a second of calm then ends a hint, as a false alarm.
 - The comparator is **chattering** after 20 sleeps in a row that were on it, lasted under 50 ms and gave no hint. The driver does without it for a minute, reading the sensor every 50 ms when it's quiet, and then tries it again by the same rule. That's over at the first sleep on it that lasts 50 ms or more.
+- The 10 ms sleeps with work in hand do without the comparator, so a hint can be 10 ms later then.
 - The sensor is **off zero** once every reading for a minute has been on the same side of zero, and at least the lower bound from it. That's over at the first reading that isn't. It's only reported.
-- After a strong pulse or the trap's own noise, the signal has to be calm for half a second before another animal counts. If it never calms, the trap listens again after ten seconds, so grass that beats the owner's upper bound does get photographed.
+- After a strong pulse or the trap's own noise, the signal has to be calm for half a second before another animal counts, unless that's an expected follower. If it never calms, the trap listens again after ten seconds, so grass that beats the owner's upper bound does get photographed.
 - Unless the trap is wary, a lone pulse waits `max_gap` for its pair. After half a second of calm, a strong pulse on the same side takes its place, and it counts as a false alarm.
 - The second pulse has to be at least a third of the first, which rules out a glint of sun and its rebound.
 - In air that's hotter than the coat, the pulses come in the other order, and the direction allows for that. Within two degrees of the coat, the direction is `unknown`. So it is if there was half a second of calm between the pulses.

@@ -54,6 +54,8 @@ A step reports each of these once when it begins and once when it ends, and `dri
 - A faint or very slow animal just after a glint may be lost, with no miss. So may any animal whose pulses meet a spike. A wire that spikes every 3.3 s costs about half of the foxes.
 - A close herd is learned as grass. Eight deer with under half a second between them get one picture, and a fox four minutes later gets none. A lower upper bound trades that for more pictures of grass.
 - Each false alarm before the trap is wary has the camera on for about 3 s. One just over every ten minutes empties four AA cells in five months, and four at a time do in six weeks.
+- Spikes that pair up count as animals. A wire whose spikes strictly alternate sides every 2 s gets 895 pictures in an hour, with the camera on throughout and no trouble reported, which empties four AA cells in under a day.
+- A comparator that ends 19 sleeps at once and every twentieth after 50 ms is never reported as chattering. With wakes of 100 µs, the processor then sleeps only 96% of the time.
 
 ## The demo
     stet build demo/main.stet -o tmp/demo
@@ -88,7 +90,7 @@ These are proved of `Driver.step`, for any settings and whatever the board answe
 ### Where the proofs stop
 - They're about the driver's calls to the board. They take it that the laps and the status are true, that the pins are obeyed, and that your sensor stops ringing within `settle`.
 - A reading and a shot are dated by the start of their wake. "Left the frame" means `gaps_in_frame` gaps after the confirmation, by that clock.
-- Rule 6 limits each spell that the camera is on, and not how often a new hint starts another. Wariness does that, but which hints are false alarms is only tested. Spikes that always pair up can still keep the camera on (see the open questions in NOTES.md).
+- Rule 6 limits each spell that the camera is on, and not how often a new hint starts another. Wariness does that, but which hints are false alarms is only tested. Spikes that always pair up can still keep the camera on (see Limits).
 - The limit on the comparator is a count of sleeps. The share of time asleep also depends on how long a wake takes, and is only tested.
 - Which way the thresholds move is proved of the tuner, and that a hint can't renew itself is proved of the detector. That the step doesn't undo those is only tested.
 - Rule 5 starts at a confirmation. Whether an animal gets that far is only tested, and one that doesn't makes no miss. A confirmation is any two readings that match, so they may be from two different things, such as a glint and an animal.
