@@ -22,8 +22,8 @@ pub port Board {
   // Starts an exposure. The camera has to read as `busy` until that and any flash are over.
   fire_shutter(has_flash: Bool)
 
-  // Starts writing the camera's picture to the card, with its evidence. The card has to read as
-  // `busy` until that's over.
+  // Starts writing the camera's picture to the card, with its evidence, encounter and place. The
+  // card has to read as `busy` until that's over.
   start_write(shot: Shot)
 }
 

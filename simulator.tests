@@ -17,6 +17,8 @@ const any_shot = Shot {
     air: 0,
     direction: :unknown,
   },
+  encounter: 1,
+  place: 1,
 }
 
 fn at_night() -> Simulator {

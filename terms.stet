@@ -3,13 +3,11 @@
 part of trapwake
 
 // The confirmed animal that a step has just reported, or that's still waiting after it.
-spec fn Driver.animal(self, report: Report) -> Evidence? {
-  match report.trigger {
-    some(:shot(shot)) => shot.evidence
-    some(:miss(miss)) => miss.evidence
-    none => @camera.waiting
-  }
+spec fn Driver.sighting(self, report: Report) -> Sighting? {
+  if report.trigger is some(trigger) { sighting_of(trigger) } else { @camera.waiting }
 }
+
+spec fn Driver.animal(self, report: Report) -> Evidence? { @sighting(report)?.evidence }
 
 // The thresholds that a wake's reading is judged by, before it has moved the background.
 spec fn Driver.thresholds_with(self, background: Background) -> Thresholds {
@@ -26,7 +24,7 @@ spec fn Driver.is_flash_ready(self, status: Status) -> Bool {
   status.is_flash_charged or not @filter.is_set_for_night()
 }
 
-// A trouble doesn't count, since it's no reason for the camera to be on.
+// A trouble or a summary doesn't count, since it's no reason for the camera to be on.
 spec fn Report.is_silent(self) -> Bool { @trigger is none and @picture is none }
 
 // A hint may come as the camera stops lingering, last two gaps, be confirmed by a wake that's up to
@@ -49,7 +47,7 @@ spec fn Driver.is_on_schedule(self) -> Bool {
     :exposing(shot) => 0s <= shot.at <= @silent_since and now <= shot.at + timeout
     :writing(_, since) =>
       0s <= since <= @silent_since + timeout + @longest_step and now <= since + timeout
-    :idle if @camera.waiting is some(evidence) =>
+    :idle if @camera.waiting is some(Sighting { evidence, .. }) =>
       evidence.second.at <= latest_confirmation and not has_left(evidence, now, @settings)
     :idle if @detector is :following(pulse) => pulse.hinted_at <= latest_hint
     :idle => now <= @silent_since + @settings.linger

@@ -7,8 +7,9 @@ must only panic explicitly
 part terms
 
 import ./board { Board, Pins, Status }
-import ./core/camera { Camera, Situation, has_left }
+import ./core/camera { Camera, Sighting, Situation, has_left, sighting_of }
 import ./core/detector { Detector, completes_pair, is_confirmation }
+import ./core/encounters { Encounters }
 import ./core/energy
 import ./core/filter { Filter }
 import ./core/settings
@@ -43,6 +44,8 @@ pub type Picture = camera.Picture
 pub type Shot = camera.Shot
 pub type Trigger = camera.Trigger
 
+pub type Summary = encounters.Summary
+
 // How long the processor sleeps while it follows a pulse or has work in hand, while it waits for
 // the sensor to calm, the camera to linger or the comparator to rest, and when there's nothing to
 // do.
@@ -61,6 +64,7 @@ pub data Report {
   wary: Change? = none,
   chattering: Change? = none,
   off_zero: Change? = none,
+  summary: Summary? = none,  // Of the encounter that has just ended.
 }
 
 // Whether this trouble began or ended in the step.
@@ -88,6 +92,7 @@ pub unique type Driver {
   offset: Offset = Offset(),
   detector: Detector = detector.restless_from(0s),
   camera: Camera = Camera(),
+  encounters: Encounters = Encounters(),
   filter: Filter = Filter(),
   pins: Pins = Pins {},
   next_survey: Duration = 0s,
@@ -123,7 +128,7 @@ pub unique type Driver {
   // A wary trap holds on to no pulse that has ended.
   claim if @false_alarms.is_wary() and @detector is :following(pulse) { not pulse.has_ended }
 
-  claim if @camera.waiting is some(evidence) {
+  claim if @camera.waiting is some(Sighting { evidence, .. }) {
     is_confirmation(evidence, @settings)
       and @heard.has(evidence.first)
       and @heard.has(evidence.second)
@@ -138,7 +143,7 @@ pub unique type Driver {
     :restless(unrest) => @triggered_at <= unrest.since <= unrest.last_movement <= @account.elapsed
   }
 
-  claim if @camera.waiting is some(evidence) { @triggered_at < evidence.first.at }
+  claim if @camera.waiting is some(Sighting { evidence, .. }) { @triggered_at < evidence.first.at }
 
   // A new driver is on schedule, and stays so. That can't be a plain claim of the type, since the
   // clock moves at the start of a step, and the stages only catch up by its end.
@@ -164,6 +169,9 @@ pub fn Driver.has(self, trouble: Trouble) -> Bool {
     :off_zero => @offset.is_off_zero
   }
 }
+
+// The summary so far of the encounter that's open, as of the last wake.
+pub fn Driver.open_encounter(self) -> Summary? { @encounters.open }
 
 pub fn Driver.thresholds(self) -> Thresholds {
   claim @settings.bounds.lowest <= result.hint <= result.confirm <= @settings.bounds.highest
@@ -218,7 +226,7 @@ pub fn Driver.step(edit self) -> Report uses board.Board {
 
   // An animal is confirmed by this wake's reading, against the thresholds that are in force, and
   // those go by the last temperature that the board gave. Its evidence never changes after that.
-  claim if old @camera.waiting is some(evidence) { @animal(result) == evidence }
+  claim if old @camera.waiting is some(sighting) { @sighting(result) == sighting }
   claim if old @camera.waiting is none and @animal(result) is some(evidence) {
     evidence.second.at == @now()
       and evidence.thresholds == @thresholds()
@@ -521,6 +529,14 @@ pub fn Driver.step(edit self) -> Report uses board.Board {
 
   status = Board.read()
   @false_alarms.expire(now)
+
+  // This comes before the reading, which may confirm the first animal of the next encounter.
+  summary = if @camera.is_occupied() {
+    none
+  } else {
+    @encounters.expire(now, @settings.encounter_gap)
+  }
+
   @listen(status.signal)
 
   is_hinted = @detector is :following(_)
@@ -530,12 +546,14 @@ pub fn Driver.step(edit self) -> Report uses board.Board {
   needs_flash = @filter.is_set_for_night()
   orders = @camera.advance(Situation { now, status, is_expecting, needs_flash }, @settings)
   @filter.advance(now, not is_hinted and not @camera.is_occupied(), @settings)
+  @encounters.record(orders.trigger, orders.finished)
   report = Report {
     trigger: orders.trigger,
     picture: orders.finished,
     wary: troubles.change(was_wary, @false_alarms.is_wary()),
     chattering: troubles.change(was_chattering, @comparator.is_chattering),
     off_zero: troubles.change(was_off_zero, @offset.is_off_zero),
+    summary,
   }
 
   @triggered_at = proof_only(if report.trigger is none { @triggered_at } else { now })
@@ -614,7 +632,7 @@ fn Driver.listen(edit self, signal: i16) {
   }
 
   match @detector.observe(reading, @thresholds(), @air, @false_alarms.is_wary(), @settings) {
-    :animal(evidence) => @camera.confirm(evidence)
+    :animal(evidence) => @camera.confirm(@encounters.admit(evidence))
     // More than the upper bound can't raise the thresholds, and would only take longer to fade.
     :background(strength) => @background.learn(min(strength, @settings.bounds.highest))
     :false_alarm => @false_alarms.add(reading.at)

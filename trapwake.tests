@@ -498,3 +498,30 @@ test "a sensor that rests away from zero is reported if that's as far as the low
   var driver = settled(Settings { bounds: Bounds { lowest, highest: 2000 } })
   expect driver.offset_reports(i16(signal), 10m).size == reports
 }
+
+test "a confirmation at the wake that ends an encounter begins the next" {
+  (delay, is_over) = each((3s, false), (3010ms, true))
+  var driver = settled(Settings { encounter_gap: 3s })
+  Board.longest_sleep = 10ms
+  [:shot(first)] = driver.swing() else panic("there was no shot")
+  expect driver.hold(0, 2500ms) + driver.hold(900, 1ms) == []
+  expect driver.hold(900, first.at + delay - 10ms - driver.now()) == []
+
+  Board.status.signal = -900
+  report = driver.step()
+  some(:shot(second)) = report.trigger else panic("there was no second shot")
+  expect second.at - first.at == delay and (report.summary is not none) == is_over
+  expect (second.encounter, second.place) == if is_over { (2, 1) } else { (1, 2) }
+}
+
+test "an animal that waits for the camera holds its encounter open, and is counted once it's missed" {
+  var driver = settled(Settings { encounter_gap: 0s, coat_temperature: 100 })
+  Board.status.camera = :busy
+  expect driver.swing() == []
+  waiting = Summary { number: 1, first_at: driver.now(), last_at: driver.now() }
+  expect driver.hold(0, 220ms) == [] and driver.open_encounter() == waiting
+  expect driver.step()
+    is Report { trigger: some(:miss(Miss { encounter: 1, place: 1, .. })), summary: none, .. }
+  expect driver.step().summary == Summary { ..waiting, misses: 1, unknown: 1 }
+  expect driver.open_encounter() is none
+}

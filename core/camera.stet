@@ -4,11 +4,14 @@ import ../board { Status }
 import ./detector { Evidence }
 import ./settings { Settings }
 
-pub data Shot { at: Duration, has_flash: Bool, evidence: Evidence }
+// A confirmed animal, with its encounter's number and its own place in that. Both count from 1.
+pub data Sighting { evidence: Evidence, encounter: Int, place: Int }
+
+pub data Shot { at: Duration, has_flash: Bool, evidence: Evidence, encounter: Int, place: Int }
 
 // `too_late` means that everything was ready, but only once the animal had left.
 pub type MissReason = camera_not_ready | flash_not_ready | too_late
-pub data Miss { at: Duration, reason: MissReason, evidence: Evidence }
+pub data Miss { at: Duration, reason: MissReason, evidence: Evidence, encounter: Int, place: Int }
 
 // What came of a confirmed animal.
 pub type Trigger = shot(Shot) | miss(Miss)
@@ -22,7 +25,7 @@ pub type Work = idle | exposing(Shot) | writing(Shot, Duration)
 pub type Camera {
   pub readonly is_powered: Bool = false,
   pub readonly last_occupied: Duration? = none,
-  pub readonly waiting: Evidence? = none,  // A confirmed animal that the camera isn't ready for.
+  pub readonly waiting: Sighting? = none,  // A confirmed animal that the camera isn't ready for.
   pub readonly work: Work = :idle,
 }
 
@@ -41,6 +44,13 @@ pub spec fn has_left(evidence: Evidence, now: Duration, settings: Settings) -> B
   now > evidence.second.at + gap * settings.gaps_in_frame
 }
 
+pub spec fn sighting_of(trigger: Trigger) -> Sighting {
+  match trigger {
+    :shot(Shot { evidence, encounter, place, .. }) => Sighting { evidence, encounter, place }
+    :miss(Miss { evidence, encounter, place, .. }) => Sighting { evidence, encounter, place }
+  }
+}
+
 pub spec fn Camera.shot_in_hand(self) -> Shot? {
   match @work {
     :idle => none
@@ -55,11 +65,11 @@ pub fn Camera.is_occupied(self) -> Bool { @waiting is not none or @work is not :
 pub fn Camera.is_flashing(self) -> Bool { @work is :exposing(shot) and shot.has_flash }
 
 // Hands over a confirmed animal, for `advance` to photograph or give up on.
-pub fn Camera.confirm(edit self, evidence: Evidence) {
+pub fn Camera.confirm(edit self, sighting: Sighting) {
   // One that was already waiting would be dropped without a word.
   proved require @waiting is none
 
-  @waiting = evidence
+  @waiting = sighting
 }
 
 // Left as a call, this adds half to the time of the driver's step.
@@ -68,13 +78,12 @@ pub inline fn Camera.advance(edit self, situation: Situation, settings: Settings
 
   // A confirmed animal waits until it's reported, as a shot or as a miss.
   claim match result.trigger {
-    some(:shot(shot)) => old @waiting == shot.evidence and @waiting is none
-    some(:miss(miss)) => old @waiting == miss.evidence and @waiting is none
+    some(trigger) => old @waiting == sighting_of(trigger) and @waiting is none
     none => @waiting == old @waiting
   }
 
   // It's shot at the first chance, and is a miss exactly when it has left the frame.
-  claim if old @waiting is some(evidence) {
+  claim if old @waiting is some(Sighting { evidence, .. }) {
     is_ready = old @is_powered
       and old @work is :idle
       and situation.status.camera is :ready
@@ -152,16 +161,16 @@ fn Camera.move_picture_on(
 
 // Shoots the waiting animal if it can, or gives up if it has left. Returns none if it still waits.
 fn Camera.settle_waiting(edit self, situation: Situation, settings: Settings) -> Trigger? {
-  evidence = try @waiting
+  Sighting { evidence, encounter, place } = try @waiting
   now = situation.now
   obstacle = @obstacle(situation)
   if now > last_moment_in_frame(evidence, settings) {
     @waiting = none
-    return :miss(Miss { at: now, reason: obstacle else :too_late, evidence })
+    return :miss(Miss { at: now, reason: obstacle else :too_late, evidence, encounter, place })
   }
 
   if obstacle is not none { return none }
-  shot = Shot { at: now, has_flash: situation.needs_flash, evidence }
+  shot = Shot { at: now, has_flash: situation.needs_flash, evidence, encounter, place }
   @waiting = none
   @work = :exposing(shot)
   :shot(shot)

@@ -12,7 +12,7 @@ const fox = Evidence {
   direction: :left_to_right,
 }
 
-const night_shot = Shot { at: 1s, has_flash: true, evidence: fox }
+const night_shot = Shot { at: 1s, has_flash: true, evidence: fox, encounter: 3, place: 2 }
 
 fn Camera.wake(
   edit self,
@@ -30,7 +30,7 @@ fn Camera.wake(
 fn with_fox_waiting() -> Camera {
   var camera = Camera()
   _ = camera.wake(300ms, :busy, is_expecting: true)
-  camera.confirm(fox)
+  camera.confirm(Sighting { evidence: fox, encounter: 3, place: 2 })
   camera
 }
 

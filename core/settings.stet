@@ -51,6 +51,9 @@ pub data Settings {
   // How long the camera stays on after it has dealt with an animal, in case another follows.
   linger: Span = 2s,
 
+  // An encounter ends once it has gone for longer than this without a confirmation.
+  encounter_gap: Span = 1m,
+
   // How long an exposure or a write may take before the camera's power is cut.
   picture_timeout: Span = 5s,
 

@@ -1,8 +1,8 @@
 // The whole driver on the simulated board, which panics if a rule of the hardware is broken.
 import random
 import trapwake {
-  Account, Bounds, Change, Driver, Fate, Load, Miss, MissReason, Settings, Shot, Thresholds,
-  Trigger, Trouble,
+  Account, Bounds, Change, Driver, Fate, Load, Miss, MissReason, Settings, Shot, Summary,
+  Thresholds, Trigger, Trouble,
 }
 import trapwake/board { Board, Pins }
 import trapwake/scene { Glint, Scene, Spike, Visit, Weather }
@@ -26,6 +26,7 @@ type Trial {
   triggers: List<Trigger> = [],
   fates: List<Fate> = [],
   notices: List<Notice> = [],
+  summaries: List<(Duration, Summary)> = [],  // Each with the time that it was reported.
 }
 
 fn Trial.new(
@@ -42,6 +43,7 @@ fn Trial.run_until(edit self, end: Duration) {
       report = @driver.step()
       if report.trigger is some(trigger) { @triggers.push(trigger) }
       if report.picture is some(picture) { @fates.push(picture.fate) }
+      if report.summary is some(summary) { @summaries.push((@driver.now(), summary)) }
       for trouble in Trouble.all {
         if report.change(trouble) is some(change) {
           @notices.push(Notice { at: @driver.now(), trouble, change })
@@ -392,4 +394,61 @@ test "the simulated board can show all three troubles at once" {
     "chattering ended",
     "wary ended",
   ]
+}
+
+// The encounter and the place of each picture on the card.
+fn Trial.places(self) -> List<(Int, Int)> {
+  @board.photos.map(photo => (photo.shot.encounter, photo.shot.place))
+}
+
+fn is_near(time: Duration, expected: Duration) -> Bool { -100ms < time - expected < 100ms }
+
+test "foxes within a minute of each other are one encounter, and a later one begins the next" {
+  var trial = Trial(Scene([mild], [fox(20s), fox(79s), fox(141s)]))
+  trial.run_until(150s)
+  expect trial.places() == [(1, 1), (1, 2), (2, 1)]
+
+  confirmed = trial.board.photos.map(photo => photo.shot.evidence.second.at)
+  [(reported_at, summary)] = trial.summaries else panic("there wasn't one summary")
+  expect confirmed[1] + 1m < reported_at < confirmed[2]
+  expect summary == Summary {
+    number: 1,
+    first_at: confirmed[0],
+    last_at: confirmed[1],
+    shots: 2,
+    saved: 2,
+    left_to_right: 2,
+  }
+
+  expect trial.driver.open_encounter() is some(Summary { number: 2, shots: 1, saved: 1, .. })
+}
+
+test "a glint neither begins an encounter nor prolongs one" {
+  var trial = Trial(Scene([mild], [fox(100s)], bright_glints([20s, 150s])))
+  trial.run_until(each(20.5s, 99s))
+  expect trial.driver.open_encounter() is none
+
+  trial.run_until(5m)
+  [(reported_at, summary)] = trial.summaries else panic("there wasn't one summary")
+  expect summary.number == 1 and is_near(summary.last_at, 101.1s) and reported_at < 162.2s
+}
+
+test "an encounter ends only at the wake after its picture is given up on" {
+  var trial = Trial(Scene([mild], [fox(20s)]), Settings { encounter_gap: 1s })
+  trial.board.fault = :card_hangs
+  while trial.fates == [] { trial.run_until(trial.driver.now() + 1us) }
+  expect trial.fates == [:card_stuck] and trial.summaries == []
+
+  trial.run_until(trial.driver.now() + 1us)
+  expect trial.summaries is [(_, Summary { number: 1, shots: 1, misses: 0, saved: 0, .. })]
+}
+
+test "an open encounter keeps nothing on, and costs no wake" {
+  scene = Scene([each(day, night)], [fox(20s), fox(50s)])
+  var open = Trial(scene, Settings { encounter_gap: 1h })
+  var closed = Trial(scene, Settings { encounter_gap: 0s })
+  open.run_until(2m)
+  closed.run_until(2m)
+  expect open.places() == [(1, 1), (1, 2)] and closed.places() == [(1, 1), (2, 1)]
+  expect open.board.meter == closed.board.meter
 }
