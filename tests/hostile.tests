@@ -1,7 +1,9 @@
 // The driver on a board that answers at random. The rules are then checked the slow and obvious
 // way, on the record of all that happened, without using any of the driver's own state.
 import random
-import trapwake { Bounds, Driver, Level, Miss, Reading, Settings, Shot, Span }
+import trapwake {
+  Bounds, Driver, Evidence, Level, Miss, Reading, Report, Settings, Shot, Span, Summary, Trigger,
+}
 import trapwake/board { Board, CameraState, CardState, Climate, Pins, Status }
 
 // One wake, as the board saw it.
@@ -121,4 +123,80 @@ test "the rules hold whatever the board says" (seed: u64, settle_ms: u8, is_narr
   expect shots.size > 0 and shots.size - finished.size <= 1
   expect finished == shots[..finished.size]
   expect driver.now() == board.now
+}
+
+// A confirmed animal, as it was reported.
+data Animal { evidence: Evidence, encounter: Int, place: Int, is_shot: Bool }
+
+fn animal_of(trigger: Trigger) -> Animal {
+  :shot(Shot { evidence, encounter, place, .. }) | :miss(Miss { evidence, encounter, place, .. }) =
+    trigger
+  Animal { evidence, encounter, place, is_shot: trigger is :shot(_) }
+}
+
+// Adds up the reports of one encounter, which has to have had a shot or a miss.
+fn add_up(number: Int, reports: [Report]) -> Summary {
+  animals = reports
+    .filter_map(report => report.trigger.map(animal_of))
+    .filter(animal => animal.encounter == number)
+  expect animals.map(animal => animal.place) == List.filled_by(animals.size, index => index + 1)
+
+  Summary {
+    number,
+    first_at: animals[0].evidence.second.at,
+    last_at: animals[animals.size - 1].evidence.second.at,
+    shots: animals.count(animal => animal.is_shot),
+    misses: animals.count(animal => not animal.is_shot),
+    saved: reports.count(
+      report => report.picture is some(picture)
+        and picture.shot.encounter == number
+        and picture.fate is :saved
+    ),
+    left_to_right: animals.count(animal => animal.evidence.direction is :left_to_right),
+    right_to_left: animals.count(animal => animal.evidence.direction is :right_to_left),
+    unknown: animals.count(animal => animal.evidence.direction is :unknown),
+  }
+}
+
+test "encounters end on time, and their summaries add up, whatever the board says" (seed: u64) {
+  gap = each(0s, 4s, 1m)
+  var driver = Driver(Settings { bounds: Bounds(40, 40), encounter_gap: gap })
+  var board = Hostile { dice: random.new(seed) }
+
+  // The wakes are named by their indexes here, since several may have the same time.
+  var reports = List<Report>(), confirming_wakes = List<Int>()
+  for index in 0..1000 {
+    before = driver.open_encounter()
+    reports.push(with Board = edit board { driver.step() })
+    if driver.open_encounter() is some(open) and open.last_at != before?.last_at {
+      confirming_wakes.push(index)
+    }
+  }
+
+  animals = reports.filter_map(report => report.trigger.map(animal_of))
+  confirmations = confirming_wakes.map(index => board.wakes[index].at)
+  expect animals.size > 0 and confirmations.size - animals.size <= 1
+  expect animals.map(animal => animal.evidence.second.at) == confirmations[..animals.size]
+
+  // `unfinished` counts the animals that are waiting and the pictures that are in hand.
+  var number = 1, last_confirmed: Duration? = none, unfinished = 0
+  for index, report in reports {
+    now = board.wakes[index].at
+    if last_confirmed is some(at) and now - at > gap and unfinished == 0 {
+      expect report.summary == add_up(number, reports)
+      number += 1
+      last_confirmed = none
+    } else {
+      expect report.summary is none
+    }
+
+    if confirming_wakes.has(index) {
+      last_confirmed = now
+      unfinished += 1
+    }
+
+    if report.trigger is some(trigger) { expect animal_of(trigger).encounter == number }
+    if report.trigger is some(:miss(_)) { unfinished -= 1 }
+    if report.picture is not none { unfinished -= 1 }
+  }
 }
