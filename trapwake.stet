@@ -12,6 +12,7 @@ import ./core/detector { Detector, completes_pair, is_confirmation }
 import ./core/encounters { Encounters }
 import ./core/energy
 import ./core/filter { Filter }
+import ./core/herd { Herd }
 import ./core/settings
 import ./core/troubles { Comparator, FalseAlarms, Offset }
 import ./core/tuner { Background }
@@ -19,6 +20,7 @@ import ./core/tuner { Background }
 pub type BadBounds = settings.BadBounds
 pub type Bounds = settings.Bounds
 pub type Level = settings.Level
+pub type Positive = settings.Positive
 pub type Settings = settings.Settings
 pub type Span = settings.Span
 pub type Temperature = settings.Temperature
@@ -91,6 +93,7 @@ pub unique type Driver {
   comparator: Comparator = Comparator(),
   offset: Offset = Offset(),
   detector: Detector = detector.restless_from(0s),
+  herd: Herd = Herd(),
   camera: Camera = Camera(),
   encounters: Encounters = Encounters(),
   filter: Filter = Filter(),
@@ -631,8 +634,23 @@ fn Driver.listen(edit self, signal: i16) {
     return
   }
 
+  // A follower needs no calm before it. But it has to come after its leader's trigger, even if the
+  // board's clock has stood still.
+  if @herd.is_follower(reading, @settings)
+      and @detector is :restless(unrest)
+      and reading.at > unrest.since {
+    @detector = detector.following_from(reading)
+    @herd.stop_expecting()
+    return
+  }
+
   match @detector.observe(reading, @thresholds(), @air, @false_alarms.is_wary(), @settings) {
-    :animal(evidence) => @camera.confirm(@encounters.admit(evidence))
+    :animal(evidence) => {
+      sighting = @encounters.admit(evidence)
+      @camera.confirm(sighting)
+      @herd.add(sighting, @settings)
+    }
+    :background(_) if @herd.expects_follower(reading.at) => {}
     // More than the upper bound can't raise the thresholds, and would only take longer to fade.
     :background(strength) => @background.learn(min(strength, @settings.bounds.highest))
     :false_alarm => @false_alarms.add(reading.at)
@@ -641,4 +659,6 @@ fn Driver.listen(edit self, signal: i16) {
       @next_survey = reading.at + survey_interval
     }
   }
+
+  if @detector is :quiet { @herd.stop_expecting() }
 }

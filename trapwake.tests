@@ -205,15 +205,17 @@ test "waving grass is learned when the longest gap is set for a tortoise" {
 type GrassHeight = i16 where 200 <= it <= 1300
 type QuarterPeriodMs = Int where 100 <= it <= 400
 
-test "grass that the bounds have room for makes one picture, whatever the longest gap" (
+test "grass that the bounds have room for makes one picture, or the herd limit if it's violent" (
   height: GrassHeight,
   quarter_period: QuarterPeriodMs,
   extra_gap_quarters: u8,
   is_night: Bool,
 ) {
   Board.climate.lux = if is_night { 0 } else { 500 }
-  var driver = settled(Settings { max_gap: 1s + 250ms * extra_gap_quarters })
-  expect driver.wave(height, 1ms * quarter_period).size == 1
+  herd_limit = each(1, 20)
+  var driver = settled(Settings { max_gap: 1s + 250ms * extra_gap_quarters, herd_limit })
+  expect driver.wave(height, 1ms * quarter_period).size
+    == if height >= 640 { herd_limit } else { 1 }
   expect driver.thresholds().confirm > height
 }
 
@@ -524,4 +526,68 @@ test "an animal that waits for the camera holds its encounter open, and is count
     is Report { trigger: some(:miss(Miss { encounter: 1, place: 1, .. })), summary: none, .. }
   expect driver.step().summary == Summary { ..waiting, misses: 1, unknown: 1 }
   expect driver.open_encounter() is none
+}
+
+// A driver in daylight that has just shot an animal, and that wakes every 10 ms.
+fn after_animal(peak: i16, settings: Settings = Settings {}) -> Driver {
+  Board.climate.lux = 500
+  Board.longest_sleep = 10ms
+  var driver = settled(settings)
+  expect driver.hold(peak, 100ms) + driver.hold(-peak, 1ms) is [:shot(_)]
+  driver
+}
+
+test "a follower is a reading on its leader's side, and both have to be large" {
+  side = each(i16(1), -1)
+  (peak, signal, is_hint) =
+    each((640, 640, true), (639, 900, false), (900, 639, false), (900, -900, false))
+  var driver = after_animal(i16(peak) * side)
+  _ = driver.hold(i16(signal) * side, 1ms)
+  expect (driver.detector is :following(_)) == is_hint
+}
+
+test "a follower is expected through five seconds, and only then is movement learned" {
+  var driver = after_animal(900)
+  _ = driver.hold(-400, 1s) + driver.hold(400, 3990ms)
+  signal = each(i16(400), 900)
+  _ = driver.hold(signal, 1ms)
+  expect (driver.detector is :following(_)) == (signal == 900)
+  expect driver.thresholds() == Thresholds { hint: 80, confirm: 160 }
+
+  if signal == 400 {
+    _ = driver.hold(900, 1ms)
+    expect driver.detector is :restless(_) and driver.thresholds().hint == 1351
+  }
+}
+
+test "a follower's hint that comes to nothing ends the expectation" {
+  var driver = after_animal(900)
+
+  // This pair is too quick for an animal.
+  expect driver.hold(900, 1ms) + driver.hold(-900, 1ms) + driver.swing() == []
+  expect driver.false_alarms.count == 1
+}
+
+test "calm ends the expectation, so a weak pulse after it is learned" {
+  var driver = after_animal(900)
+  _ = driver.hold(0, 500ms) + driver.hold(100, 1ms) + driver.hold(0, 1ms)
+  expect driver.thresholds().hint == 151
+}
+
+test "a follower is judged by its leader's threshold, though the air has changed" {
+  var driver = after_animal(900)
+  driver.air = -300
+  expect driver.thresholds().confirm == 480
+  expect driver.hold(640, 100ms) + driver.hold(-640, 1ms) is [:shot(Shot { place: 2, .. })]
+}
+
+test "a wary trap's follower doesn't start the camera until it's confirmed" {
+  Board.climate.lux = 500
+  var driver = settled(Settings { linger: 0s })
+  for _ in 0..5 { _ = driver.hold(900, 1ms) + driver.hold(0, 4s) }
+  expect driver.swing() + driver.hold(-900, 100ms) is [:shot(_)]
+
+  before = driver.account.camera
+  expect driver.hold(900, 500ms) == [] and driver.account.camera == before
+  expect driver.hold(-900, 100ms) is [:shot(Shot { place: 2, .. })]
 }

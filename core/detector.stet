@@ -78,6 +78,11 @@ pub fn restless_from(now: Duration) -> Detector {
   :restless(Unrest { since: now, last_movement: now })
 }
 
+// A detector that has taken this reading as a hint.
+pub fn following_from(reading: Reading) -> Detector {
+  :following(Pulse { hinted_at: reading.at, peak: reading, last_movement: reading.at })
+}
+
 pub fn Detector.observe(
   edit self,
   reading: Reading,
@@ -131,8 +136,7 @@ pub fn Detector.observe(
 fn longest_hint(settings: Settings) -> Duration { settings.max_gap * 2 }
 
 fn listen(reading: Reading, thresholds: Thresholds) -> Detector {
-  if reading.strength() < thresholds.hint { return :quiet }
-  :following(Pulse { hinted_at: reading.at, peak: reading, last_movement: reading.at })
+  if reading.strength() < thresholds.hint { :quiet } else { following_from(reading) }
 }
 
 // If the calm has already come, waiting for another would hide an animal that's just arriving.

@@ -10,6 +10,8 @@ pub type Temperature = i16
 // A length of time that isn't negative.
 pub type Span = Duration where it >= 0s
 
+pub type Positive = Int where it >= 1
+
 // The range that both thresholds stay in, whatever the weather does.
 pub data Bounds { lowest: Level, highest: Level } where lowest <= highest
 
@@ -53,6 +55,11 @@ pub data Settings {
 
   // An encounter ends once it has gone for longer than this without a confirmation.
   encounter_gap: Span = 1m,
+
+  // An animal is large if its first pulse is at least this many times the confirm threshold. The
+  // trap then expects a follower, if that animal's place in its encounter is below `herd_limit`.
+  large_factor: Positive = 4,
+  herd_limit: Positive = 20,
 
   // How long an exposure or a write may take before the camera's power is cut.
   picture_timeout: Span = 5s,

@@ -452,3 +452,112 @@ test "an open encounter keeps nothing on, and costs no wake" {
   expect open.places() == [(1, 1), (1, 2)] and closed.places() == [(1, 1), (2, 1)]
   expect open.board.meter == closed.board.meter
 }
+
+// Animals in file from this time on, with pulses of these heights in mild air. Each is named for
+// its position, from 1.
+fn in_file(
+  heights: [Int],
+  from: Duration = 20s,
+  spacing: Duration = 2s,
+  is_from_left: Bool = true,
+) -> List<Visit> {
+  List.filled_by(heights.size, index => Visit {
+    at: from + spacing * index,
+    name: "{index + 1}",
+    size: F64(heights[index]) / 20.0,
+    is_from_left,
+  })
+}
+
+fn deer(count: Size) -> List<Int> { List.filled(count, 1500) }
+
+// The names of the first so many in a file.
+fn names(count: Size) -> List<Text> { List.filled_by(count, index => "{index + 1}") }
+
+const mild_night = Weather { ..mild, lux: 0.0 }
+
+test "each deer in a file gets one picture, and none is learned as grass" {
+  count = each(1, 10, 20)
+  is_from_left = each(true, false)
+  herd = in_file(deer(count), spacing: each(2s, 2.4s), is_from_left: is_from_left)
+  var trial = Trial(Scene([each(mild, mild_night)], herd))
+  trial.run_until(75s)
+  expect trial.subjects() == names(count) and trial.triggers.size == count
+  expect trial.places() == List.filled_by(count, index => (1, index + 1))
+  expect trial.board.photos.all(
+    photo => photo.shot.evidence.direction
+      == if is_from_left { :left_to_right } else { :right_to_left }
+  )
+  expect trial.driver.thresholds() == resting
+}
+
+test "the fox behind a herd is photographed, and one summary has them all" {
+  var trial = Trial(Scene([mild], in_file(deer(10)) + [Visit { ..fox(70s), is_from_left: false }]))
+  trial.run_until(10s)
+  expect trial.driver.open_encounter() is none
+
+  trial.run_until(60s)
+  expect trial.driver.open_encounter() is some(Summary { shots: 10, saved: 10, .. })
+
+  trial.run_until(140s)
+  expect trial.driver.open_encounter() is none
+  expect trial.subjects() == names(10) + ["fox"] and trial.places()[10] == (1, 11)
+
+  [(reported_at, summary)] = trial.summaries else panic("there wasn't one summary")
+  expect 131s < reported_at < 133s
+  expect is_near(summary.first_at, 21.1s) and is_near(summary.last_at, 71.1s)
+  expect summary is Summary {
+    number: 1,
+    shots: 11,
+    misses: 0,
+    saved: 11,
+    left_to_right: 10,
+    right_to_left: 1,
+    unknown: 0,
+    ..,
+  }
+}
+
+test "a herd past the limit is learned as grass, and its encounter is still reported" {
+  (count, settings, caught) = each((25, Settings {}, 20), (10, Settings { herd_limit: 1 }, 1))
+  var trial = Trial(Scene([mild], in_file(deer(count))), settings)
+  trial.run_until(130s)
+  expect trial.subjects() == names(caught) and trial.triggers.size == caught
+  expect trial.driver.thresholds().hint > 80 and trial.driver.thresholds().confirm > 160
+  expect trial.summaries.map(((_, summary)) => summary.saved) == [caught]
+}
+
+test "only a large animal is followed, and the owner says what's large" {
+  (height, large_factor, caught) =
+    each((600, 4, 1), (700, 4, 10), (600, 3, 10), (1500, Int.max_value(), 1))
+  var trial = Trial(Scene([mild], in_file(List.filled(10, height))), Settings { large_factor })
+  trial.run_until(50s)
+  expect trial.subjects() == names(caught) and trial.triggers.size == caught
+}
+
+test "fawns between deer aren't photographed, and aren't learned as grass" {
+  var trial = Trial(Scene([mild], in_file([1500, 400, 1500, 400, 1500, 400, 1500, 400, 1500])))
+  trial.run_until(50s)
+  expect trial.subjects() == ["1", "3", "5", "7", "9"] and trial.triggers.size == 5
+  expect trial.driver.thresholds() == resting
+}
+
+test "a herd at night with a dead charger is a miss for each deer" {
+  var trial = Trial(Scene([mild_night], in_file(deer(10))))
+  trial.board.fault = :charger_dead
+  trial.run_until(2m)
+  expect trial.misses() == List.filled(10, MissReason.flash_not_ready)
+  expect trial.summaries is [(_, Summary { shots: 0, misses: 10, saved: 0, left_to_right: 10, .. })]
+}
+
+test "a wary trap follows a herd, once its first deer has started the camera" {
+  glints = bright_glints([30s, 60s, 90s, 120s, 150s])
+  var trial = Trial(Scene([mild], in_file(deer(10), from: 170s), glints))
+  trial.run_until(160s)
+  while not trial.board.pins.is_camera_on { trial.run_until(trial.driver.now() + 1us) }
+  started_at = trial.driver.now()
+  trial.run_until(200s)
+  expect trial.driver.has(:wary) and started_at == trial.board.photos[0].shot.evidence.second.at
+  expect trial.subjects() == names(10)
+  expect trial.places() == List.filled_by(10, index => (1, index + 1))
+}

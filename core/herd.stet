@@ -1,0 +1,38 @@
+// Expects a follower after a large animal. A herd in file leaves no calm between its animals, so
+// the detector alone would take all but the first for waving grass.
+import ./camera { Sighting }
+import ./detector { Evidence, Reading }
+import ./settings { Settings }
+
+const longest_wait = 5s
+
+pub type Herd {
+  // The last confirmed animal, if it may have a follower.
+  pub readonly leader: Evidence? = none,
+}
+
+pub fn Herd.new() -> Herd { Herd {} }
+
+pub fn Herd.add(edit self, sighting: Sighting, settings: Settings) {
+  evidence = sighting.evidence
+  has_room = sighting.place < settings.herd_limit
+  @leader = if has_room and is_large(evidence.first, evidence, settings) { evidence } else { none }
+}
+
+pub fn Herd.stop_expecting(edit self) { @leader = none }
+
+pub fn Herd.expects_follower(self, now: Duration) -> Bool {
+  @leader is some(leader) and now - leader.second.at <= longest_wait
+}
+
+pub fn Herd.is_follower(self, reading: Reading, settings: Settings) -> Bool {
+  @expects_follower(reading.at)
+    and @leader is some(leader)
+    and (reading.signal > 0) == (leader.first.signal > 0)
+    and is_large(reading, leader, settings)
+}
+
+// This divides, since the owner's factor could make a product overflow.
+fn is_large(reading: Reading, evidence: Evidence, settings: Settings) -> Bool {
+  reading.strength() / evidence.thresholds.confirm >= settings.large_factor
+}
