@@ -626,6 +626,8 @@ fn Driver.listen(edit self, signal: i16) {
   reading = Reading { at: @now(), signal }
   @heard = proof_only(@heard + [reading])
   @offset.observe(reading, @settings.bounds.lowest)
+  thresholds = @thresholds()
+  @herd.observe(reading, thresholds.hint)
 
   // The trap's own noise is neither an animal nor background. And the camera takes one animal at a
   // time.
@@ -644,7 +646,7 @@ fn Driver.listen(edit self, signal: i16) {
     return
   }
 
-  match @detector.observe(reading, @thresholds(), @air, @false_alarms.is_wary(), @settings) {
+  match @detector.observe(reading, thresholds, @air, @false_alarms.is_wary(), @settings) {
     :animal(evidence) => {
       sighting = @encounters.admit(evidence)
       @camera.confirm(sighting)

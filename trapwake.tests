@@ -219,6 +219,18 @@ test "grass that the bounds have room for makes one picture, or the herd limit i
   expect driver.thresholds().confirm > height
 }
 
+test "violent grass costs no more when encounters are short" {
+  // Past the herd limit, grass that beats the upper bound gets a picture after each ten seconds of
+  // unrest.
+  (height, pictures) = each((1300, 20), (30_000, 28))
+  Board.climate.lux = each(u32(0), 500)
+
+  // Otherwise a dip would last for a whole idle sleep, and so be a calm.
+  Board.longest_sleep = 50ms
+  var driver = settled(Settings { encounter_gap: each(1m, 5s, 1s, 0s) })
+  expect driver.wave(i16(height), 300ms).size == pictures
+}
+
 test "the settling time counts from the end of a slow wake that stopped the motor" {
   var driver = Driver()
   _ = driver.hold(0, 1ms)

@@ -47,7 +47,7 @@ pub spec fn completes_pair(
 
 // After any strong pulse, the signal has to stay under the hint threshold for this long before the
 // next one counts. Waving grass doesn't, so it can't make one pair after another.
-const calm_time = 500ms
+pub const calm_time = 500ms
 
 // If the signal never calms, the detector starts again anyway, at the first dip after this long.
 // Otherwise a gale would blind the trap, however low the owner had set the highest threshold.

@@ -561,3 +561,11 @@ test "a wary trap follows a herd, once its first deer has started the camera" {
   expect trial.subjects() == names(10)
   expect trial.places() == List.filled_by(10, index => (1, index + 1))
 }
+
+test "with no gap each deer is an encounter, and the herd limit counts from the last calm" {
+  herds = in_file(deer(20)) + in_file(deer(25), from: 62s)
+  var trial = Trial(Scene([each(mild, mild_night)], herds), Settings { encounter_gap: 0s })
+  trial.run_until(2m)
+  expect trial.subjects() == names(20) + names(20)
+  expect trial.places() == List.filled_by(40, index => (index + 1, 1))
+}
