@@ -1,6 +1,8 @@
-// Runs a trap in a simulated meadow, and prints its triggers, its troubles and its energy account.
-// It takes the number of days as an argument, which is 1 if it's left out.
-import trapwake { Account, Bounds, Change, Driver, Evidence, Load, Settings, Trigger, Trouble }
+// Runs a trap in a simulated meadow, and prints its triggers, encounters, troubles and energy
+// account. It takes the number of days as an argument, which is 1 if it's left out.
+import trapwake {
+  Account, Bounds, Change, Driver, Evidence, Load, Settings, Summary, Trigger, Trouble,
+}
 import trapwake/board { Board }
 import trapwake/scene { Scene }
 import trapwake/simulator { Simulator }
@@ -9,7 +11,7 @@ import ./meadow { meadow }
 // Four AA cells, in microwatt-hours.
 const battery = 12_000_000
 
-type Event = trigger(Trigger) | trouble(Duration, Trouble, Change)
+type Event = trigger(Trigger) | encounter(Duration, Summary) | trouble(Duration, Trouble, Change)
 
 data Run { events: List<Event>, account: Account, board: Simulator }
 
@@ -18,6 +20,7 @@ fn run(scene: Scene, settings: Settings, length: Duration) -> Run {
   with Board = edit board {
     while driver.now() < length {
       report = driver.step()
+      if report.summary is some(summary) { events.push(:encounter(driver.now(), summary)) }
       if report.trigger is some(trigger) { events.push(:trigger(trigger)) }
       for trouble in Trouble.all {
         if report.change(trouble) is some(change) {
@@ -42,8 +45,16 @@ fn time_of_day(at: Duration) -> Text {
 fn event_line(event: Event, scene: Scene) -> Text {
   match event {
     :trigger(trigger) => trigger_line(trigger, scene)
+    :encounter(at, summary) => "{time_of_day(at)}  {encounter_text(summary)}"
     :trouble(at, trouble, change) => "{time_of_day(at)}  trouble  {trouble} {change}"
   }
+}
+
+fn encounter_text(summary: Summary) -> Text {
+  times = "{time_of_day(summary.first_at)} to {time_of_day(summary.last_at)}"
+  pictures = "{summary.shots} shot, {summary.misses} missed, {summary.saved} saved"
+  known = "{summary.left_to_right} left to right, {summary.right_to_left} right to left"
+  "encounter {summary.number}, {times}: {pictures}; {known}, {summary.unknown} unknown"
 }
 
 fn trigger_line(trigger: Trigger, scene: Scene) -> Text {
@@ -73,7 +84,7 @@ fn print_account(account: Account) {
   Console.print("The processor slept {asleep.to_fixed(3)}% of the time.")
 }
 
-fn summary(run: Run) -> Text {
+fn tally(run: Run) -> Text {
   subjects = run.board.photos.filter_map(photo => photo.subject?.at)
   empty = run.board.photos.size - subjects.size
   microwatts = run.account.average_microwatts() else panic("a run lasts at least a day")
@@ -99,7 +110,7 @@ fn main() -> u8 {
 
   // Bounds with no room between them make a trap that can't tune itself.
   fixed = run(scene, Settings { bounds: Bounds { lowest: 100, highest: 100 } }, 24h * days)
-  Console.print("\nTuned thresholds: {summary(tuned)}")
-  Console.print("Fixed thresholds: {summary(fixed)}")
+  Console.print("\nTuned thresholds: {tally(tuned)}")
+  Console.print("Fixed thresholds: {tally(fixed)}")
   0
 }

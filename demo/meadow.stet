@@ -20,7 +20,10 @@ table Animal | size: F64 | crossing: Duration {
   hare       | 20.0      | 800ms
 }
 
-// An animal comes once in every two hours, and the sun glints once in each hour of the afternoon.
+const herd_size = 6
+
+// An animal comes once in every two hours, a herd of deer passes in file at ten each night, and
+// the sun glints once in each hour of the afternoon.
 pub fn meadow(days: Int, seed: u64) -> Scene {
   var dice = random.new(seed)
   var weather = List<Weather>(), visits = List<Visit>(), glints = List<Glint>()
@@ -29,6 +32,12 @@ pub fn meadow(days: Int, seed: u64) -> Scene {
     for each in one_day { weather.push(Weather { ..each, at: midnight + each.at }) }
     for hour in 12..18 {
       glints.push(Glint { at: midnight + 1h * hour + 1s * dice.below(3600) })
+    }
+
+    deer = Animal.deer
+    for index in 0..herd_size {
+      at = midnight + 22h + deer.crossing * index
+      visits.push(Visit { at, name: deer.name, crossing: deer.crossing, size: deer.size })
     }
 
     for hour in 0..24 by 2 {

@@ -5,7 +5,8 @@ stet build demo/main.stet -o tmp/demo-under-test
 output=$(tmp/demo-under-test)
 echo "$output"
 echo "$output" | grep -q '^The processor slept 99\.9[0-9]*% of the time\.$'
-echo "$output" | grep -q '^Tuned thresholds: 12 of 12 animals, 0 empty pictures, '
+echo "$output" | grep -q ' 22:00:01 to 22:00:16: 6 shot, 0 missed, 6 saved; 6 left to right, '
+echo "$output" | grep -q '^Tuned thresholds: 18 of 18 animals, 0 empty pictures, '
 
 status=0
 tmp/demo-under-test 0 || status=$?
