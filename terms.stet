@@ -9,6 +9,23 @@ spec fn Driver.sighting(self, report: Report) -> Sighting? {
 
 spec fn Driver.animal(self, report: Report) -> Evidence? { @sighting(report)?.evidence }
 
+// The animal that a step confirmed, given the camera as it was before that step.
+spec fn Driver.newcomer(self, report: Report, before: Camera) -> Sighting? {
+  if before.waiting is none { @sighting(report) } else { none }
+}
+
+// The size of reading that makes this animal large, and that its follower has to reach.
+spec fn large_level(evidence: Evidence, settings: Settings) -> Int {
+  evidence.thresholds.confirm * settings.large_factor
+}
+
+spec fn Driver.is_follower(self, status: Status, now: Duration) -> Bool {
+  @herd.leader is some(leader)
+    and now - leader.second.at <= 5s
+    and (status.signal > 0) == (leader.first.signal > 0)
+    and Int(status.signal).abs() >= large_level(leader, @settings)
+}
+
 // The thresholds that a wake's reading is judged by, before it has moved the background.
 spec fn Driver.thresholds_with(self, background: Background) -> Thresholds {
   tuner.thresholds(@settings, @air, background.strength())

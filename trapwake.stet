@@ -9,7 +9,7 @@ part terms
 import ./board { Board, Pins, Status }
 import ./core/camera { Camera, Sighting, Situation, has_left, sighting_of }
 import ./core/detector { Detector, completes_pair, is_confirmation }
-import ./core/encounters { Encounters }
+import ./core/encounters { Encounters, adds_up }
 import ./core/energy
 import ./core/filter { Filter }
 import ./core/herd { Herd }
@@ -148,6 +148,26 @@ pub unique type Driver {
 
   claim if @camera.waiting is some(Sighting { evidence, .. }) { @triggered_at < evidence.first.at }
 
+  // Whatever the camera has in hand belongs to the open encounter, whose places have no gaps.
+  claim if @camera.is_occupied() { @encounters.open is not none }
+  claim if @camera.shot_in_hand() is some(shot) { shot.encounter == @encounters.number }
+  claim if @camera.waiting is some(sighting) {
+    sighting.encounter == @encounters.number and sighting.place == @encounters.place
+  }
+
+  claim if @encounters.open is some(summary) {
+    1 <= @encounters.place
+      and @encounters.place
+        == summary.shots + summary.misses + if @camera.waiting is none { 0 } else { 1 }
+  }
+
+  // No follower is expected once the herd limit is reached, so with a limit of 1 none ever is.
+  claim if @herd.leader is not none {
+    @detector is :restless(_)
+      and 1 <= @encounters.place < @settings.herd_limit
+      and @herd.length < @settings.herd_limit
+  }
+
   // A new driver is on schedule, and stays so. That can't be a plain claim of the type, since the
   // clock moves at the start of a step, and the stages only catch up by its end.
   claim every pub method {
@@ -157,6 +177,8 @@ pub unique type Driver {
 pub fn Driver.new(settings: Settings = Settings {}) -> Driver {
   claim result.is_on_schedule() and result.settings == settings and result.now() == 0s
   claim every trouble: Trouble { not result.has(trouble) }
+  claim result.open_encounter() is none and result.encounters.ended() == 0
+  claim result.encounters.triggers == [] and result.encounters.pictures == []
 
   Driver { settings }
 }
@@ -174,7 +196,11 @@ pub fn Driver.has(self, trouble: Trouble) -> Bool {
 }
 
 // The summary so far of the encounter that's open, as of the last wake.
-pub fn Driver.open_encounter(self) -> Summary? { @encounters.open }
+pub fn Driver.open_encounter(self) -> Summary? {
+  claim if result is some(summary) { adds_up(summary, @encounters.triggers, @encounters.pictures) }
+
+  @encounters.open
+}
 
 pub fn Driver.thresholds(self) -> Thresholds {
   claim @settings.bounds.lowest <= result.hint <= result.confirm <= @settings.bounds.highest
@@ -337,10 +363,13 @@ pub fn Driver.step(edit self) -> Report uses board.Board {
     }
 
   // Once the sensor has settled and no animal is waiting, it's quiet again after half a second of
-  // calm, or at the first dip after ten seconds.
+  // calm, or at the first dip after ten seconds. Until then it takes no hint but a follower, and it
+  // takes that at once.
   claim last Board.read returned status
     and if old @detector is :restless(unrest) and old @camera.waiting is none and @is_settled() {
-      if is_hint(status, @thresholds_with(old @background)) {
+      if (old self).is_follower(status, @now()) and @now() > unrest.since {
+        @detector is :following(pulse) and pulse.hinted_at == @now()
+      } else if is_hint(status, @thresholds_with(old @background)) {
         @detector is :restless(next) and next.since == unrest.since and next.last_movement == @now()
       } else if @now() - unrest.last_movement >= 500ms or @now() - unrest.since >= 10s {
         @detector is :quiet
@@ -520,6 +549,90 @@ pub fn Driver.step(edit self) -> Report uses board.Board {
       and old @detector is :following(_)
       and @animal(result) is none
       and @background == old @background)
+
+  // Rule 9: every shot and miss is in one encounter, whose summary is reported once and is exact.
+  //
+  // An encounter ends at the first wake that's past its gap and begins with nothing in hand.
+  claim result.summary
+    == if old @encounters.open is some(open)
+        and @now() - open.last_at > @settings.encounter_gap
+        and not (old @camera).is_occupied() {
+          open
+        } else {
+          none
+        }
+
+  // A confirmation joins the encounter that's still open, or begins one. Nothing else does either.
+  claim {
+    still_open = if result.summary is none { old @encounters.open } else { none }
+    if @newcomer(result, old @camera) is some(sighting) {
+      @encounters.open is some(open)
+        and open.first_at == (still_open?.first_at else @now())
+        and open.last_at == @now()
+        and sighting.place
+          == if still_open is some(before) { before.shots + before.misses + 1 } else { 1 }
+    } else {
+      @encounters.open?.first_at == still_open?.first_at
+        and @encounters.open?.last_at == still_open?.last_at
+    }
+  }
+
+  // The summaries are numbered in order. An animal or a picture is always in the first encounter
+  // that hasn't had its summary, so none comes too late to be counted.
+  claim if result.summary is some(summary) {
+    summary.number == (old @encounters).ended() + 1 and @encounters.ended() == summary.number
+  } else {
+    @encounters.ended() == (old @encounters).ended()
+  }
+
+  claim if @sighting(result) is some(sighting) { sighting.encounter == @encounters.ended() + 1 }
+  claim if result.picture is some(picture) { picture.shot.encounter == @encounters.ended() + 1 }
+
+  // A summary agrees with all that the steps have reported.
+  claim @encounters.triggers
+    == if result.trigger is some(trigger) {
+      old @encounters.triggers + [trigger]
+    } else {
+      old @encounters.triggers
+    }
+
+  claim @encounters.pictures
+    == if result.picture is some(picture) {
+      old @encounters.pictures + [picture]
+    } else {
+      old @encounters.pictures
+    }
+
+  claim if result.summary is some(summary) {
+    adds_up(summary, @encounters.triggers, @encounters.pictures)
+  }
+
+  // Herds. A follower is expected after exactly the large animals that are below the herd limit.
+  claim if @newcomer(result, old @camera) is some(Sighting { evidence, place, .. }) {
+    is_large = Int(evidence.first.signal).abs() >= large_level(evidence, @settings)
+    has_room = place < @settings.herd_limit and @herd.length < @settings.herd_limit
+    @herd.leader == if is_large and has_room { evidence } else { none }
+  } else {
+    // The motor can start at the very wake that made the detector quiet.
+    has_motor_started = old @pins.motor is :off and @pins.motor is not :off
+    @herd.leader == old @herd.leader
+      or (@herd.leader is none and (@detector is not :restless(_) or has_motor_started))
+  }
+
+  // Every animal counts toward that limit until half a second of calm, whatever its encounter.
+  claim last Board.read returned status and {
+    is_moving = is_hint(status, @thresholds_with(old @background))
+    is_calm = not is_moving and @now() - old @herd.last_movement >= 500ms
+    @herd.last_movement == (if is_moving { @now() } else { old @herd.last_movement })
+      and @herd.length
+        == (if is_calm { 0 } else { old @herd.length })
+          + if @newcomer(result, old @camera) is none { 0 } else { 1 }
+  }
+
+  // Nothing is learned while one is expected.
+  claim if @herd.leader is some(leader) and @now() - leader.second.at <= 5s {
+    @background == old @background
+  }
 
   spec previous_wake = @now()
   was_wary = @has(:wary)

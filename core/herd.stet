@@ -13,7 +13,7 @@ pub type Herd {
   // The animals since the signal was last calm. The herd limit applies to these as well as to the
   // places, or with a short `encounter_gap` violent grass would be in place 1 for good.
   pub readonly length: Int = 0,
-  last_movement: Duration = 0s,
+  pub readonly last_movement: Duration = 0s,
 }
 
 pub fn Herd.new() -> Herd { Herd {} }
