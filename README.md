@@ -4,7 +4,7 @@ A driver for a wildlife camera trap. It reads a two-element heat sensor, tunes i
 1. **Asleep.** A comparator watches the sensor, and the processor wakes once a second to measure the background.
 2. **Hint.** One pulse starts the slow camera and, at night, the flash charger, unless the trap is wary (see Troubles).
 3. **Confirmation.** A matching pulse from the other element gives the animal's direction, and trips the shutter as soon as the camera is ready. If the animal has left by then, you get a miss with its reason, and not a picture of its tail.
-4. **Write.** The picture goes to the card with its evidence, while the charger waits.
+4. **Write.** The picture goes to the card with its evidence, its encounter's number and its place in that, while the charger waits.
 
 ## Using it
 Add the package with `stet add PATH/TO/THIS/FOLDER wild/trapwake`. This program runs the driver on the simulated board that comes with it:
@@ -28,6 +28,10 @@ fn main() {
       }
 
       if report.picture is some(picture) { Console.print("picture {picture.fate}") }
+      if report.summary is some(summary) {
+        Console.print("encounter {summary.number}: {summary.shots} shot, {summary.misses} missed")
+      }
+
       for trouble in Trouble.all {
         if report.change(trouble) is some(change) { Console.print("{trouble} {change}") }
       }
@@ -39,6 +43,11 @@ fn main() {
 ```
 
 For a board of your own, provide the seven operations in [board.stet](board.stet), and set its times and levels in `Settings` ([core/settings.stet](core/settings.stet)). Above all, `settle` has to be as long as your sensor rings after a flash or the motor, and `picture_timeout` well over your card's slowest write. Round a sleep up to your timer's tick, since 50 ms sleeps that end a little early look like a chattering comparator. The simulator panics if a write that hasn't hung loses its power. `Draw` has the power figures that price the energy account. Leave the card to the driver, which can't stop the charger for a write that you start between steps.
+
+## Encounters and herds
+Animals that are confirmed within a minute of the last (`encounter_gap`) are one encounter. Each shot and miss has its `encounter` and its `place`, both from 1. The step at which an encounter ends has its `summary`: the number, the times of the first and last confirmations, the shots, misses and saved pictures, and the animals in each direction. `driver.open_encounter()` gives the summary so far, for when you change the card. A new driver starts again at encounter 1.
+
+A herd in file leaves no calm between its animals, and so looks like waving grass. After a large animal, whose first pulse is four times the confirm threshold (`large_factor`), the trap therefore expects a follower for up to five seconds. A pulse on the same side that reaches that level is a hint at once, and nothing is learned as background. That stops at the twentieth animal of an encounter (`herd_limit`), or the twentieth with no calm between them, however short you make the gap. A limit of 1 turns it off. [NOTES.md](NOTES.md) has the exact rules.
 
 ## Troubles
 A step reports each of these once when it begins and once when it ends, and `driver.has(trouble)` says whether it holds now. [NOTES.md](NOTES.md) has their exact rules.
@@ -52,7 +61,10 @@ A step reports each of these once when it begins and once when it ends, and `dri
 ## Limits
 - A sensor that dies at zero can't be told from a still night.
 - A faint or very slow animal just after a glint may be lost, with no miss. So may any animal whose pulses meet a spike. A wire that spikes every 3.3 s costs about half of the foxes.
-- A close herd is learned as grass. Eight deer with under half a second between them get one picture, and a fox four minutes later gets none. A lower upper bound trades that for more pictures of grass.
+- Small animals close together are undercounted. Ten in file that aren't large get one picture, and a fawn between two deer gets none. Nor does a deer that goes against the file. None of those makes a miss.
+- A herd past the limit is still learned as grass. Of 25 deer in file, the last five make no trigger, and a fox five minutes later gets none. A lower upper bound trades that for more pictures of grass.
+- A violent squall may cost up to the herd limit in pictures before it's learned.
+- At night a running herd outpaces the flash. Deer that are 1 s apart get a picture of every other one.
 - Each false alarm before the trap is wary has the camera on for about 3 s. One just over every ten minutes empties four AA cells in five months, and four at a time do in six weeks.
 - Spikes that pair up count as animals. A wire whose spikes strictly alternate sides every 2 s gets 895 pictures in an hour, with the camera on throughout and no trouble reported, which empties four AA cells in under a day.
 - A comparator that ends 19 sleeps at once and every twentieth after 50 ms is never reported as chattering. With wakes of 100 µs, the processor then sleeps only 96% of the time.
@@ -61,12 +73,12 @@ A step reports each of these once when it begins and once when it ends, and `dri
     stet build demo/main.stet -o tmp/demo
     tmp/demo        # or tmp/demo 60, for 60 days
 
-It prints each trigger in a simulated meadow with its evidence, and any trouble as it begins and ends, then the energy account, and then a comparison. This is for 60 days:
+It prints each trigger in a simulated meadow with its evidence, each encounter's summary, and any trouble as it begins and ends. A herd of six deer passes at 22:00 each night. Then come the energy account and a comparison. This is for 60 days:
 
-    Tuned thresholds: 657 of 720 animals, 0 empty pictures, 475 days on four AA cells
-    Fixed thresholds: 662 of 720 animals, 4,151 empty pictures, 228 days on four AA cells
+    Tuned thresholds: 1015 of 1080 animals, 0 empty pictures, 363 days on four AA cells
+    Fixed thresholds: 1020 of 1080 animals, 4,144 empty pictures, 199 days on four AA cells
 
-The tuned trap meets no trouble there, and its processor sleeps 99.99% of the time. A step takes 20 to 30 ns on a desktop processor, with a board that does no work. These figures come from the simulation, and the driver hasn't met a real sensor.
+The tuned trap meets no trouble there, it photographs every deer of every herd, and its processor sleeps 99.99% of the time. A step takes 25 to 35 ns on a desktop processor, with a board that does no work. These figures come from the simulation, and the driver hasn't met a real sensor.
 
 ## What's proved
 These are proved of `Driver.step`, for any settings and whatever the board answers. The numbers are those of the rules in [NOTES.md](NOTES.md).
@@ -77,15 +89,21 @@ These are proved of `Driver.step`, for any settings and whatever the board answe
 4. **The thresholds** stay within the owner's bounds, and the comparator is only ever set to the hint threshold. More background movement never lowers a threshold, and air that's nearer the coat's temperature never raises one.
 5. **No animal is dropped once it's confirmed.**
    - It's shot at the first wake that finds the camera free and ready, and the flash charged if the filter is set for the night. If it has left the frame by then, it's reported as a miss, with the true reason, and is never shot.
-   - A quiet driver takes every hint, and never passes over a second pulse that matches the first one's peak. Once it's done with a hint, the sensor has settled and no animal is waiting, half a second of calm makes it quiet again.
+   - A quiet driver takes every hint, and never passes over a second pulse that matches the first one's peak. Once it's done with a hint, the sensor has settled and no animal is waiting, half a second of calm makes it quiet again. Until then it takes no hint but an expected follower's.
    - The camera is on for every waiting animal, and for every hint unless the trap is wary, except at the one wake that resets it after a hang. At night the flash charges too, whenever no picture is in hand and the card allows.
    - Each picture is written at most once, as soon as the camera has it and the card is free. Its fate is reported once, and is what the board said or the part that timed out.
 6. **Nothing stays on.**
    - One hint lasts for at most twice `max_gap`. The camera is never on for more than 17 s, plus the longest step so far, without a shot, a miss or a picture's fate being reported. That's with the default settings, and `longest_silence` in [terms.stet](terms.stet) has the formula. The charger is on only while the camera is.
-   - Every step asks to sleep: for 10 ms while there's work in hand, for a second when there's nothing to do and the comparator isn't resting, and otherwise for at least 50 ms. It ends if the board's operations do, and no sum or conversion in it can overflow.
+   - Every step asks to sleep: for 10 ms while there's work in hand, for a second when there's nothing to do and the comparator isn't resting, and otherwise for at least 50 ms. It ends if the board's operations do, and no sum or conversion in it can overflow, short of counting 2⁶³ animals.
    - Of any 21 sleeps in a row, at least one lasts 50 ms or is out of the comparator's reach. After 20 that it cut under 50 ms, unless the last gave a hint, it's chattering and isn't used for a minute. That trouble ends at the first sleep on it that lasts 50 ms.
 7. **While the trap is wary,** the camera is switched on only for a confirmed animal. It and the charger stay on only for an animal or its picture, and for `linger` after. All of rule 5 holds then too. The trap is wary from the fifth false alarm of a run until ten minutes pass without one, and a false alarm is never a confirmation and never moves the background.
 8. **Reports of trouble.** A new driver has none, and a step reports that one began or ended exactly when the answer of `has` changes. So each trouble's reports take turns.
+9. **Encounters.**
+   - A confirmation joins the open encounter or begins one, and nothing else does either. Places count up from 1 with no gaps. The shot that's written to the card is the one that was reported, with the same numbers.
+   - An encounter ends at exactly the first wake that's past its gap and begins with no animal waiting and no picture in hand, and that step reports its summary. The summaries are numbered 1, 2, 3 and so on, and no shot, miss or picture's fate comes after its encounter's summary.
+   - Each count in a summary, including the open encounter's, is that of the shots, misses and saved pictures that the steps have reported for it. Its times are those of its first and last confirmations.
+
+**Herds.** All of the above holds while the trap follows a herd. It expects a follower after exactly the large animals that are below the herd limit, both by their place and by the count since the last calm, so with a limit of 1 it never does. For up to five seconds, while it's still waiting for calm and isn't ignoring the sensor, it takes a follower's reading as a hint at once, provided that the clock has moved since the last animal. The background doesn't move while it expects one.
 
 ### Where the proofs stop
 - They're about the driver's calls to the board. They take it that the laps and the status are true, that the pins are obeyed, and that your sensor stops ringing within `settle`.
@@ -98,6 +116,7 @@ These are proved of `Driver.step`, for any settings and whatever the board answe
 ## What's only tested
 On simulated boards:
 - Following a pulse to its peak, telling animals from grass and glints, catching an animal just after a glint, and the direction, including when it's `unknown`.
+- That each animal of a herd gets one picture, that a squall is learned once it has cost the herd limit, and that an open encounter changes nothing in the energy account.
 - Which hints are false alarms, and that a wary trap doesn't pair separate spikes.
 - When the sensor is off zero.
 - The thresholds' values, what's learned as background, and how fast that fades. That covers a lone animal leaving the thresholds alone, and waving grass raising them whatever `max_gap` is.
@@ -105,6 +124,6 @@ On simulated boards:
 - Getting over seven kinds of hardware fault, and that a sensor that drifts or crackles stops starting the camera.
 - The share of time asleep, and the energy account, against the board's own meter.
 
-A board that answers at random checks the main proved rules a second way, from its own record of what happened. Another does that for the reports of trouble.
+A board that answers at random checks the main proved rules a second way, from its own record of what happened, and checks the summaries against the reports. Another does that for the reports of trouble.
 
 Settings that contradict each other, such as a `min_gap` above `max_gap`, are caught at run time by a panic. `Bounds(lowest, highest)` fails instead, for numbers that come from outside.
