@@ -2,7 +2,7 @@
 
 pub module
 
-import ./trapwake { Level, Shot, Span, Temperature }
+import ./trapwake { Level, Shot, Span, Summary, Temperature }
 
 // Only `sleep` may take long. The rest start their work and return.
 pub port Board {
@@ -25,6 +25,10 @@ pub port Board {
   // Starts writing the camera's picture to the card, with its evidence, encounter and place. The
   // card has to read as `busy` until that's over.
   start_write(shot: Shot)
+
+  // Starts writing an encounter's summary to the card. It's only called while the camera is `ready`
+  // and the card isn't `busy`, and both have to read as `busy` until it's over.
+  start_summary_write(summary: Summary)
 }
 
 // A camera that's off, starting or exposing is `busy`. It holds a picture until that's written.

@@ -5,7 +5,7 @@ pub module
 
 import ./board { Board, CameraState, Climate, Pins, Status }
 import ./scene { Scene, Visit, pulse_pair }
-import ./trapwake { Account, Level, Shot, Span }
+import ./trapwake { Account, Level, Shot, Span, Summary }
 
 pub data Hardware {
   camera_start: Span = 600ms,
@@ -28,6 +28,8 @@ pub type Fault =
 // A picture on the card, and the animal that was really in it.
 pub data Photo { shot: Shot, subject: Visit? }
 
+type Contents = picture(Shot) | summary(Summary)
+
 type Stage = off | starting | ready | exposing | holding | writing
 
 // The comparator is analog, and is simulated by looking at the signal this often.
@@ -44,7 +46,10 @@ const ring_length = 300ms
 pub type Simulator {
   pub readonly scene: Scene,
   pub fault: Fault? = none,
+
+  // What's on the card.
   pub readonly photos: List<Photo> = [],
+  pub readonly summaries: List<Summary> = [],
 
   // The board's own measurement, to hold the driver's account against.
   pub readonly meter: Account = Account {},
@@ -55,7 +60,7 @@ pub type Simulator {
   stage: Stage = :off,
   stage_began: Duration = 0s,
   subject: Visit? = none,
-  shot: Shot? = none,
+  last_write: Contents? = none,
   has_write_failed: Bool = false,
   charge: F64 = 0.0,  // From 0 to 1.
   is_flash_charged: Bool = false,
@@ -136,9 +141,15 @@ pub Simulator is Board {
 
   fn start_write(edit self, shot: Shot) {
     if @stage is not :holding { panic("a write started with no picture") }
-    if @pins.is_charger_on { panic("a write started while the flash was charging") }
-    @shot = shot
-    @begin(:writing)
+    @begin_write(:picture(shot))
+  }
+
+  fn start_summary_write(edit self, summary: Summary) {
+    if @stage is not :ready {
+      panic("a summary's write started before the camera was ready")
+    }
+
+    @begin_write(:summary(summary))
   }
 }
 
@@ -161,6 +172,12 @@ fn Simulator.signal(self, at: Duration) -> i16 {
 fn Simulator.begin(edit self, stage: Stage) {
   @stage = stage
   @stage_began = @now()
+}
+
+fn Simulator.begin_write(edit self, contents: Contents) {
+  if @pins.is_charger_on { panic("a write started while the flash was charging") }
+  @last_write = contents
+  @begin(:writing)
 }
 
 fn Simulator.pass(edit self, time: Span) {
@@ -199,8 +216,14 @@ fn Simulator.charge_flash(edit self, time: Span) {
 }
 
 fn Simulator.finish_write(edit self) {
-  shot = @shot else panic("a write has its shot")
+  contents = @last_write else panic("a write has its contents")
   @has_write_failed = @fault == :card_fails
-  if not @has_write_failed { @photos.push(Photo { shot, subject: @subject }) }
+  if not @has_write_failed {
+    match contents {
+      :picture(shot) => @photos.push(Photo { shot, subject: @subject })
+      :summary(summary) => @summaries.push(summary)
+    }
+  }
+
   @begin(:ready)
 }

@@ -21,6 +21,8 @@ const any_shot = Shot {
   place: 1,
 }
 
+const any_summary = Summary { number: 1, first_at: 1s, last_at: 1s, misses: 1, unknown: 1 }
+
 fn at_night() -> Simulator {
   Simulator(Scene([Weather { celsius: 10.0, lux: 0.0 }], [Visit { at: 60s }]))
 }
@@ -64,6 +66,20 @@ test "the flash rings the sensor, and the picture takes a while to write" {
   expect Board.photos == [Photo { shot: any_shot, subject: none }]
 }
 
+test "a summary takes as long to write as a picture, and isn't on the card if that fails" {
+  is_failing = each(false, true)
+  if is_failing { Board.fault = :card_fails }
+  Board.set_pins(camera_on)
+  _ = after(1s)
+  Board.start_summary_write(any_summary)
+  expect after(399ms) is Status { camera: :busy, card: :busy, .. } and Board.summaries == []
+
+  status = after(1ms)
+  expect status.camera is :ready and status.card == if is_failing { :failed } else { :idle }
+  expect Board.summaries == if is_failing { [] } else { [any_summary] }
+  expect Board.photos == [] and Board.meter.card == 400ms
+}
+
 // The signal at each millisecond of the second after a flash.
 fn signals_after_flash(ringing: Span) -> List<i16> {
   with Board = Simulator(at_night().scene, Hardware { ringing, wake: 0s }) {
@@ -86,7 +102,13 @@ test "the sensor rings until its time is nearly up, and not after" (ringing: Rin
   expect signals[ringing..].all(is_hiss)
 }
 
-type Misuse = early_shutter | charge_during_write | write_during_charge
+type Misuse =
+  | early_shutter
+  | charge_during_write
+  | write_during_charge
+  | summary_before_picture
+  | summary_without_power
+  | summary_during_charge
 
 fn commit(misuse: Misuse) {
   take_a_picture()
@@ -99,6 +121,17 @@ fn commit(misuse: Misuse) {
     :write_during_charge => {
       Board.set_pins(charging)
       Board.start_write(any_shot)
+    }
+    :summary_before_picture => Board.start_summary_write(any_summary)
+    :summary_without_power => {
+      Board.set_pins(Pins {})
+      Board.start_summary_write(any_summary)
+    }
+    :summary_during_charge => {
+      Board.start_write(any_shot)
+      _ = after(1s)
+      Board.set_pins(charging)
+      Board.start_summary_write(any_summary)
     }
   }
 }

@@ -24,6 +24,7 @@ Bench is Board {
   fn set_pins(self, _pins: Pins) {}
   fn fire_shutter(edit self, _has_flash: Bool) { @status.camera = :has_picture }
   fn start_write(edit self, _shot: Shot) { @status.camera = :ready }
+  fn start_summary_write(self, _summary: Summary) {}
 }
 
 with Board = Bench {}

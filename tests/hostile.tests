@@ -56,6 +56,7 @@ Hostile is Board {
   }
 
   fn start_write(edit self, _shot: Shot) { @wakes[@wakes.size - 1].has_started_write = true }
+  fn start_summary_write(self, _summary: Summary) {}
 }
 
 fn was_read(reading: Reading, wakes: [Wake]) -> Bool {

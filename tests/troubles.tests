@@ -1,7 +1,7 @@
 // The driver on a board whose sensor and comparator keep to one mood for a while, so that troubles
 // have time to begin and end. The reports are checked against the board's own record.
 import random
-import trapwake { Driver, Level, Shot, Span, Trouble }
+import trapwake { Driver, Level, Shot, Span, Summary, Trouble }
 import trapwake/board { Board, Climate, Pins, Status }
 
 // One wake, as the board saw it.
@@ -34,6 +34,7 @@ Moody is Board {
   fn set_pins(self, _pins: Pins) {}
   fn fire_shutter(self, _has_flash: Bool) {}
   fn start_write(self, _shot: Shot) {}
+  fn start_summary_write(self, _summary: Summary) {}
 }
 
 const signals: [i16] = [0, 0, 0, 29, 30, -29, -30, 900, -32_768]
