@@ -13,6 +13,7 @@ import ./core/encounters { Encounters, adds_up }
 import ./core/energy
 import ./core/filter { Filter }
 import ./core/herd { Herd }
+import ./core/outbox
 import ./core/settings
 import ./core/troubles { Comparator, FalseAlarms, Offset }
 import ./core/tuner { Background }
@@ -46,7 +47,9 @@ pub type Picture = camera.Picture
 pub type Shot = camera.Shot
 pub type Trigger = camera.Trigger
 
+pub type Receipt = outbox.Receipt
 pub type Summary = encounters.Summary
+pub type SummaryFate = outbox.SummaryFate
 
 // How long the processor sleeps while it follows a pulse or has work in hand, while it waits for
 // the sensor to calm, the camera to linger or the comparator to rest, and when there's nothing to
@@ -67,6 +70,7 @@ pub data Report {
   chattering: Change? = none,
   off_zero: Change? = none,
   summary: Summary? = none,  // Of the encounter that has just ended.
+  receipt: Receipt? = none,  // A summary, and whether it reached the card.
 }
 
 // Whether this trouble began or ended in the step.
@@ -658,18 +662,27 @@ pub fn Driver.step(edit self) -> Report uses board.Board {
   is_hinted = @detector is :following(_)
   @comparator.record(now, comparator_sleep, is_hinted)
 
-  is_expecting = is_hinted and not @false_alarms.is_wary()
-  needs_flash = @filter.is_set_for_night()
-  orders = @camera.advance(Situation { now, status, is_expecting, needs_flash }, @settings)
+  is_wary = @false_alarms.is_wary()
+  situation = Situation {
+    now,
+    status,
+    is_expecting: is_hinted and not is_wary,
+    needs_flash: @filter.is_set_for_night(),
+    is_wary,
+    summary: if @settings.saves_summaries { summary } else { none },
+  }
+
+  orders = @camera.advance(situation, @settings)
   @filter.advance(now, not is_hinted and not @camera.is_occupied(), @settings)
   @encounters.record(orders.trigger, orders.finished)
   report = Report {
     trigger: orders.trigger,
     picture: orders.finished,
-    wary: troubles.change(was_wary, @false_alarms.is_wary()),
+    wary: troubles.change(was_wary, is_wary),
     chattering: troubles.change(was_chattering, @comparator.is_chattering),
     off_zero: troubles.change(was_off_zero, @offset.is_off_zero),
     summary,
+    receipt: orders.receipt,
   }
 
   @triggered_at = proof_only(if report.trigger is none { @triggered_at } else { now })
@@ -690,6 +703,7 @@ pub fn Driver.step(edit self) -> Report uses board.Board {
   Board.set_pins(@pins)
   if orders.trigger is some(:shot(shot)) { Board.fire_shutter(shot.has_flash) }
   if orders.write is some(shot) { Board.start_write(shot) }
+  if orders.summary_write is some(written) { Board.start_summary_write(written) }
   report
 }
 
@@ -713,13 +727,16 @@ inline fn Driver.sleep(edit self) -> Span? {
   // A wake is dated by its start, but it may have started or stopped the motor at its very end.
   @filter.end_wake(@now() + awake)
   if @disturbed_at == @now() { @disturbed_at += awake }
-  energy.record(edit @account, awake, asleep, @pins, @camera.work is :writing(_, _))
+  energy.record(edit @account, awake, asleep, @pins, @camera.is_writing())
   if is_disturbing(@filter, @camera) { @disturbed_at = @account.elapsed }
   if is_on_comparator { asleep } else { none }
 }
 
 fn Driver.sleep_limit(self) -> Span {
-  has_work = @camera.is_occupied() or @pins.is_charger_on or @pins.motor is not :off
+  has_work = @camera.is_occupied()
+    or @camera.is_wanted_for_summary(@false_alarms.is_wary())
+    or @pins.is_charger_on
+    or @pins.motor is not :off
   if has_work or @detector is :following(_) { return busy_sleep }
   is_waiting = @camera.is_powered or @detector is :restless(_) or not @comparator.is_usable(@now())
   if is_waiting { waiting_sleep } else { idle_sleep }

@@ -1,7 +1,10 @@
 // Takes the camera through its stages: power and charge on a hint, the shutter on confirmation, and
-// then the write. It only decides, and leaves the hardware to the driver.
+// then the write. Summaries go to the card between pictures. It only decides, and leaves the
+// hardware to the driver.
 import ../board { Status }
 import ./detector { Evidence }
+import ./encounters { Summary }
+import ./outbox { Outbox, Receipt }
 import ./settings { Settings }
 
 // A confirmed animal, with its encounter's number and its own place in that. Both count from 1.
@@ -24,19 +27,30 @@ pub type Work = idle | exposing(Shot) | writing(Shot, Duration)
 
 pub type Camera {
   pub readonly is_powered: Bool = false,
+  pub readonly is_alert: Bool = false,  // It's on for an animal's sake, and not just for a summary.
   pub readonly last_occupied: Duration? = none,
   pub readonly waiting: Sighting? = none,  // A confirmed animal that the camera isn't ready for.
   pub readonly work: Work = :idle,
+  pub readonly outbox: Outbox = :empty,
 }
 
-// What the camera has to go on at one wake. `is_expecting` means a hint that the driver trusts.
-pub data Situation { now: Duration, status: Status, is_expecting: Bool, needs_flash: Bool }
+// What the camera has to go on at one wake.
+pub data Situation {
+  now: Duration,
+  status: Status,
+  is_expecting: Bool,  // There's a hint that the driver trusts.
+  needs_flash: Bool,
+  is_wary: Bool = false,
+  summary: Summary? = none,  // A new one for the card.
+}
 
 pub data Orders {
   should_charge: Bool,
   trigger: Trigger?,  // If it's a shot, the shutter has to fire now.
   write: Shot?,
   finished: Picture?,
+  summary_write: Summary? = none,
+  receipt: Receipt? = none,
 }
 
 pub spec fn has_left(evidence: Evidence, now: Duration, settings: Settings) -> Bool {
@@ -64,6 +78,14 @@ pub fn Camera.is_occupied(self) -> Bool { @waiting is not none or @work is not :
 
 pub fn Camera.is_flashing(self) -> Bool { @work is :exposing(shot) and shot.has_flash }
 
+pub fn Camera.is_writing(self) -> Bool { @work is :writing(_, _) or @outbox is :writing(_, _) }
+
+// Whether there's a summary that the camera should be on for. While the trap is wary, only an
+// animal may switch the camera on, so a summary that finds it off has to wait.
+pub fn Camera.is_wanted_for_summary(self, is_wary: Bool) -> Bool {
+  @outbox is not :empty and (@is_powered or not is_wary)
+}
+
 // Hands over a confirmed animal, for `advance` to photograph or give up on.
 pub fn Camera.confirm(edit self, sighting: Sighting) {
   // One that was already waiting would be dropped without a word.
@@ -86,6 +108,7 @@ pub inline fn Camera.advance(edit self, situation: Situation, settings: Settings
   claim if old @waiting is some(Sighting { evidence, .. }) {
     is_ready = old @is_powered
       and old @work is :idle
+      and old @outbox is :empty
       and situation.status.camera is :ready
       and (situation.status.is_flash_charged or not situation.needs_flash)
 
@@ -97,7 +120,10 @@ pub inline fn Camera.advance(edit self, situation: Situation, settings: Settings
   }
 
   // A trusted hint starts an idle camera, and at night its charger.
-  claim if situation.is_expecting and not (old self).is_occupied() {
+  claim if situation.is_expecting
+      and not (old self).is_occupied()
+      and old @outbox is :empty
+      and situation.summary is none {
     status = situation.status
     @is_powered
       and result.should_charge
@@ -111,20 +137,35 @@ pub inline fn Camera.advance(edit self, situation: Situation, settings: Settings
   // Most hints are grass, so only a confirmed animal makes the camera linger.
   if @is_occupied() { @last_occupied = now }
 
+  var receipt =
+    @outbox.settle(now, status, @is_powered and @work is :idle, settings.picture_timeout)
   (write, finished) = @move_picture_on(now, status, settings.picture_timeout)
-  is_stuck = finished is some(picture) and picture.fate is :camera_stuck | :card_stuck
+  is_stuck = finished?.fate is some(:camera_stuck | :card_stuck)
+    or receipt?.fate is some(:camera_stuck | :card_stuck)
+
+  // A receipt leaves the outbox empty, so a skip never takes the place of one.
+  if situation.summary is some(summary) and @outbox.offer(summary, now) is some(skipped) {
+    receipt = skipped
+  }
 
   // Cutting the power is the only way to reset a camera or a card that hangs.
   if is_stuck { @is_powered = false }
   trigger = @settle_waiting(situation, settings)
-  is_lingering = @is_powered and @last_occupied is some(at) and now - at < settings.linger
-  @is_powered = not is_stuck and (is_needed or is_lingering)
+  is_free = @is_powered and not @is_occupied()
+  summary_write = if is_free { @outbox.start_write(now, status) } else { none }
+
+  is_lingering = @is_alert and @last_occupied is some(at) and now - at < settings.linger
+  @is_alert = not is_stuck and (is_needed or is_lingering)
+  @is_powered = @is_alert or (not is_stuck and @is_wanted_for_summary(situation.is_wary))
 
   // The charger's surge could brown the card out, so it waits from the shutter to the write's end.
-  is_card_safe = @work is :idle and status.card is not :busy
-  wants_charge = @is_powered and situation.needs_flash and not status.is_flash_charged
-  Orders { should_charge: wants_charge and is_card_safe, trigger, write, finished }
+  is_card_safe = not @is_in_use() and status.card is not :busy
+  wants_charge = @is_alert and situation.needs_flash and not status.is_flash_charged
+  should_charge = wants_charge and is_card_safe
+  Orders { should_charge, trigger, write, finished, summary_write, receipt }
 }
+
+fn Camera.is_in_use(self) -> Bool { @work is not :idle or @outbox is :writing(_, _) }
 
 // Returns the shot whose write has to start now, and the picture that's now finished with.
 fn Camera.move_picture_on(
@@ -177,7 +218,7 @@ fn Camera.settle_waiting(edit self, situation: Situation, settings: Settings) ->
 }
 
 fn Camera.obstacle(self, situation: Situation) -> MissReason? {
-  if not @is_powered or @work is not :idle or situation.status.camera is not :ready {
+  if not @is_powered or @is_in_use() or situation.status.camera is not :ready {
     return :camera_not_ready
   }
 

@@ -56,12 +56,16 @@ pub data Settings {
   // An encounter ends once it has gone for longer than this without a confirmation.
   encounter_gap: Span = 1m,
 
+  // Whether each encounter's summary is written to the card. It's reported either way.
+  saves_summaries: Bool = true,
+
   // An animal is large if its first pulse is at least this many times the confirm threshold. The
   // trap then expects a follower, if that animal's place in its encounter is below `herd_limit`.
   large_factor: Positive = 4,
   herd_limit: Positive = 20,
 
-  // How long an exposure or a write may take before the camera's power is cut.
+  // How long an exposure, a write or a summary's wait for the camera and the card may take before
+  // the camera's power is cut.
   picture_timeout: Span = 5s,
 
   // Night begins below `dusk_lux`, and lasts until two readings in a row are above `dawn_lux`.

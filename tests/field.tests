@@ -1,8 +1,8 @@
 // The whole driver on the simulated board, which panics if a rule of the hardware is broken.
 import random
 import trapwake {
-  Account, Bounds, Change, Driver, Fate, Load, Miss, MissReason, Settings, Shot, Summary,
-  Thresholds, Trigger, Trouble,
+  Account, Bounds, Change, Driver, Fate, Load, Miss, MissReason, Receipt, Settings, Shot, Summary,
+  SummaryFate, Thresholds, Trigger, Trouble,
 }
 import trapwake/board { Board, Pins }
 import trapwake/scene { Glint, Scene, Spike, Visit, Weather }
@@ -26,7 +26,10 @@ type Trial {
   triggers: List<Trigger> = [],
   fates: List<Fate> = [],
   notices: List<Notice> = [],
-  summaries: List<(Duration, Summary)> = [],  // Each with the time that it was reported.
+
+  // Each of these has the time that it was reported.
+  summaries: List<(Duration, Summary)> = [],
+  receipts: List<(Duration, Receipt)> = [],
 }
 
 fn Trial.new(
@@ -44,6 +47,7 @@ fn Trial.run_until(edit self, end: Duration) {
       if report.trigger is some(trigger) { @triggers.push(trigger) }
       if report.picture is some(picture) { @fates.push(picture.fate) }
       if report.summary is some(summary) { @summaries.push((@driver.now(), summary)) }
+      if report.receipt is some(receipt) { @receipts.push((@driver.now(), receipt)) }
       for trouble in Trouble.all {
         if report.change(trouble) is some(change) {
           @notices.push(Notice { at: @driver.now(), trouble, change })
@@ -329,9 +333,14 @@ test "a fault has its symptoms, leaves nothing on, and is got over once it clear
   var trial = Trial(Scene([night], [Visit { at: 20s }, Visit { at: 10m, name: "badger" }]))
   trial.run_until(10s)
   trial.board.fault = fault
+  trial.run_until(80s)
+  for_fox = trial.board.meter.camera
+  expect trial.board.pins == Pins {} and for_fox < 10s
+
+  // The fox's summary costs the camera's start and one timeout at most.
   trial.run_until(2m)
   expect (trial.misses(), trial.fates) == symptoms(fault)
-  expect trial.board.pins == Pins {} and trial.board.meter.camera < 10s
+  expect trial.board.pins == Pins {} and trial.board.meter.camera - for_fox < 5.7s
   expect trial.board.meter.processor * 100 < trial.board.meter.elapsed
 
   trial.board.fault = none
@@ -362,13 +371,13 @@ test "the account agrees with the board's own meter, and the processor sleeps" {
   trial.run_until(10m)
 
   // The driver hasn't yet counted the wake that it's in. And it only sees that a write has ended at
-  // its next wake, which for each of these two is 4 ms later.
+  // its next wake, which for each of these two pictures and two summaries is 4 ms later.
   meter = trial.board.meter
   expect trial.driver.account == Account {
     ..meter,
     elapsed: meter.elapsed - 100us,
     processor: meter.processor - 100us,
-    card: meter.card + 8ms,
+    card: meter.card + 16ms,
   }
 
   expect Load.all.all(load => meter.time_on(load) > 0s)
@@ -446,7 +455,7 @@ test "an encounter ends only at the wake after its picture is given up on" {
 test "an open encounter keeps nothing on, and costs no wake" {
   scene = Scene([each(day, night)], [fox(20s), fox(50s)])
   var open = Trial(scene, Settings { encounter_gap: 1h })
-  var closed = Trial(scene, Settings { encounter_gap: 0s })
+  var closed = Trial(scene, Settings { encounter_gap: 0s, saves_summaries: false })
   open.run_until(2m)
   closed.run_until(2m)
   expect open.places() == [(1, 1), (1, 2)] and closed.places() == [(1, 1), (2, 1)]
@@ -568,4 +577,142 @@ test "with no gap each deer is an encounter, and the herd limit counts from the 
   trial.run_until(2m)
   expect trial.subjects() == names(20) + names(20)
   expect trial.places() == List.filled_by(40, index => (index + 1, 1))
+}
+
+// Steps until this is true of the trial, and returns the time of that wake.
+fn Trial.run_to(edit self, is_there: fn(Trial) -> Bool) -> Duration {
+  deadline = @driver.now() + 1h
+  while not is_there(self) {
+    expect @driver.now() < deadline
+    @run_until(@driver.now() + 1us)
+  }
+
+  @driver.now()
+}
+
+// Returns the time of the last wake before the card was next busy, which is when that write began.
+fn Trial.run_into_write(edit self) -> Duration {
+  before = @driver.account.card
+  @run_to(so_far => so_far.driver.account.card > before) - (@driver.account.card - before)
+}
+
+fn Trial.reported(self) -> List<Summary> { @summaries.map(((_, summary)) => summary) }
+
+// Each fate, with its summary's number.
+fn Trial.summary_fates(self) -> List<(Int, SummaryFate)> {
+  @receipts.map(((_, receipt)) => (receipt.summary.number, receipt.fate))
+}
+
+test "a summary is on the card a second after it's reported, and the camera goes off at once" {
+  var trial = Trial(Scene([mild], [fox(20s)]))
+  trial.run_until(60s)
+  expect trial.subjects() == ["fox"] and trial.board.summaries == []
+
+  began_at = trial.run_into_write()
+  [(reported_at, summary)] = trial.summaries else panic("there wasn't one summary")
+  expect 81.1s < reported_at < 82.2s and is_near(began_at - reported_at, 600ms)
+
+  saved_at = trial.run_to(so_far => so_far.receipts.size > 0)
+  expect is_near(saved_at - reported_at, 1s) and trial.board.pins == Pins {}
+
+  trial.run_until(120s)
+  expect trial.receipts == [(saved_at, Receipt { summary, fate: :saved })]
+  expect trial.subjects() == ["fox"] and trial.board.summaries == [summary]
+  expect summary is Summary { number: 1, shots: 1, misses: 0, saved: 1, .. }
+}
+
+test "a summary costs a second of the camera and no charge, unless the owner turns it off" {
+  // By the time of the summary, the flash has leaked enough to need charging.
+  scene = Scene([each(mild, mild_night)], [fox(20s)])
+  encounter_gap = each(60s, 90s)
+  var on = Trial(scene, Settings { encounter_gap })
+  var off = Trial(scene, Settings { encounter_gap, saves_summaries: false })
+  on.run_until(120s)
+  off.run_until(120s)
+  expect off.subjects() == ["fox"] and off.board.summaries == [] and off.receipts == []
+  expect off.summaries == on.summaries
+  expect is_near(on.driver.account.camera - off.driver.account.camera, 1s)
+  expect 400ms <= on.driver.account.card - off.driver.account.card <= 410ms
+  expect on.driver.account.charger == off.driver.account.charger
+}
+
+test "the summaries on the card are the ones that were reported, in order" {
+  var trial = Trial(Scene([mild], [fox(20s), fox(79s), fox(200s)]))
+  trial.run_until(300s)
+  expect trial.board.photos.size == 3 and trial.board.summaries == trial.reported()
+  expect trial.board.summaries.map(summary => (summary.number, summary.shots)) == [(1, 2), (2, 1)]
+}
+
+test "a missed animal leaves its summary on the card" {
+  var trial = Trial(Scene([mild], [fox(20s, 300ms)]))
+  trial.run_until(120s)
+  expect trial.misses() == [:camera_not_ready] and trial.board.photos == []
+  expect trial.board.summaries is [Summary { number: 1, shots: 0, misses: 1, saved: 0, .. }]
+}
+
+test "a summary whose write fails is reported once, and isn't tried again" {
+  var trial = Trial(Scene([mild], [fox(20s), fox(200s)]))
+  trial.run_until(60s)
+  trial.board.fault = :card_fails
+  trial.run_until(120s)
+  trial.board.fault = none
+  trial.run_until(300s)
+  expect trial.summary_fates() == [(1, SummaryFate.card_failed), (2, SummaryFate.saved)]
+  expect trial.board.photos.size == 2 and trial.board.summaries == [trial.reported()[1]]
+}
+
+test "a card or a camera that hangs on a summary has its power cut for good after five seconds" {
+  (fault, fate) =
+    each((Fault.card_hangs, SummaryFate.card_stuck), (Fault.camera_dead, SummaryFate.camera_stuck))
+  var trial = Trial(Scene([mild], [fox(20s)]))
+  trial.run_until(60s)
+  trial.board.fault = fault
+  reported_at = trial.run_to(so_far => so_far.summaries.size > 0)
+  since = if fault is :card_hangs { trial.run_into_write() } else { reported_at }
+  expect is_near(trial.run_to(so_far => so_far.receipts.size > 0) - since, 5s)
+  expect trial.board.pins == Pins {}
+
+  before = trial.board.meter.camera
+  trial.run_until(10m)
+  expect trial.summary_fates() == [(1, fate)] and trial.board.meter.camera == before
+}
+
+test "a summary is skipped while an earlier one has no fate" {
+  var trial = Trial(Scene([mild], [fox(20s), fox(23s, 1s)]), Settings { encounter_gap: 1s })
+  trial.run_until(22s)
+  trial.board.fault = :card_hangs
+  expect is_near(trial.run_into_write(), 22.2s)
+
+  trial.run_until(60s)
+  expect trial.misses() == [:camera_not_ready] and trial.board.summaries == []
+  expect trial.summary_fates() == [(2, SummaryFate.skipped), (1, SummaryFate.card_stuck)]
+  expect is_near(trial.summaries[1].0, 24.6s) and trial.receipts[0].0 == trial.summaries[1].0
+  expect is_near(trial.receipts[1].0, 27.2s)
+}
+
+// A trap that's wary from 153 s until 753 s, with a fox at 170 s and these after it.
+fn wary_trial(later: [Visit]) -> Trial {
+  Trial(Scene([mild], [fox(170s)] + later, bright_glints([30s, 60s, 90s, 120s, 150s])))
+}
+
+test "a wary trap holds a summary at no cost, and writes it when the wariness ends" {
+  var trial = wary_trial([])
+  trial.run_until(200s)
+  before = trial.board.meter
+  trial.run_until(750s)
+  expect trial.summaries.size == 1 and trial.receipts == []
+  expect trial.board.meter.camera == before.camera
+  expect trial.board.meter.processor - before.processor <= 100us * 551
+
+  trial.run_until(760s)
+  (_, ended) = trial.spell(:wary)
+  expect trial.board.summaries == trial.reported() and is_near(trial.receipts[0].0 - ended, 1s)
+}
+
+test "a wary trap writes the summary that it holds once the next animal has started the camera" {
+  crossing = each(2s, 300ms)
+  var trial = wary_trial([fox(300s, crossing)])
+  trial.run_until(305s)
+  expect trial.driver.has(:wary) and trial.summary_fates() == [(1, SummaryFate.saved)]
+  expect trial.board.photos.size == if crossing == 2s { 2 } else { 1 }
 }
