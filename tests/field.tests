@@ -716,3 +716,36 @@ test "a wary trap writes the summary that it holds once the next animal has star
   expect trial.driver.has(:wary) and trial.summary_fates() == [(1, SummaryFate.saved)]
   expect trial.board.photos.size == if crossing == 2s { 2 } else { 1 }
 }
+
+test "a summary doesn't take up the lingering that a hang cut short" {
+  var trial = Trial(Scene([mild_night], [fox(20s)]), Settings { encounter_gap: 0s })
+  trial.board.fault = :exposure_hangs
+  cut_at = trial.run_to(so_far => so_far.fates.size > 0)
+  before = trial.board.meter.charger
+  expect trial.run_to(so_far => so_far.receipts.size > 0) - cut_at < 2s
+  expect trial.board.pins == Pins {} and trial.board.meter.charger == before
+  expect trial.summary_fates() == [(1, SummaryFate.saved)]
+}
+
+test "a summary waits behind a herd for longer than the timeout, and is still saved" {
+  // The first deer is confirmed before the camera is ready for the summary, and from then on each
+  // is waiting by the time that the last one's slow write ends.
+  herd = in_file(deer(8), from: 80.1s)
+  var trial =
+    Trial(Scene([mild], [fox(20s)] + herd), hardware: Hardware { camera_start: 1.5s, write: 2s })
+  trial.run_until(120s)
+  expect trial.subjects() == ["fox"] + names(8)
+  expect trial.summary_fates() == [(1, SummaryFate.saved)]
+  expect trial.receipts[0].0 - trial.summaries[0].0 > 15s
+}
+
+test "a fox that comes at any moment of a summary's write is photographed, and both are saved" (
+  delay: Percent,
+  is_night: Bool,
+) {
+  visits = [fox(20s), fox(between(80.1s, 83.5s, delay))]
+  var trial = Trial(Scene([if is_night { mild_night } else { mild }], visits))
+  trial.run_until(150s)
+  expect trial.subjects() == ["fox", "fox"]
+  expect trial.board.summaries.size == 2 and trial.board.summaries == trial.reported()
+}

@@ -2,7 +2,8 @@
 // way, on the record of all that happened, without using any of the driver's own state.
 import random
 import trapwake {
-  Bounds, Driver, Evidence, Level, Miss, Reading, Report, Settings, Shot, Span, Summary, Trigger,
+  Bounds, Driver, Evidence, Level, Miss, Reading, Receipt, Report, Settings, Shot, Span, Summary,
+  SummaryFate, Trigger,
 }
 import trapwake/board { Board, CameraState, CardState, Climate, Pins, Status }
 
@@ -15,6 +16,7 @@ data Wake {
   has_fired: Bool = false,
   has_flashed: Bool = false,
   has_started_write: Bool = false,
+  summary: Summary? = none,  // The one whose write was started.
 }
 
 type Hostile {
@@ -22,6 +24,7 @@ type Hostile {
   now: Duration = 0s,
   last_lap: Duration = 0s,
   wakes: List<Wake> = [],
+  hangs: F64 = 0.0,  // The chance that the camera and the card read as they did at the last wake.
 }
 
 const signals: [i16] = [0, 0, 0, 0, 0, 0, 0, 0, 45, -45, 700, -700, 700, -700, 32_767, -32_768]
@@ -32,11 +35,15 @@ Hostile is Board {
 
   fn sleep(edit self, limit: Span, threshold: Level?) {
     @now += limit * @dice.below(2) + lateness[@dice.below(lateness.size)]
-    status = Status {
+    var status = Status {
       signal: signals[@dice.below(signals.size)],
       camera: CameraState.all[@dice.below(3)],
       card: CardState.all[@dice.below(3)],
       is_flash_charged: @dice.chance(0.6),
+    }
+
+    if @wakes.last() is some(last) and @dice.chance(@hangs) {
+      status = Status { ..status, camera: last.status.camera, card: last.status.card }
     }
 
     @wakes.push(Wake { at: @now, threshold, status })
@@ -56,7 +63,7 @@ Hostile is Board {
   }
 
   fn start_write(edit self, _shot: Shot) { @wakes[@wakes.size - 1].has_started_write = true }
-  fn start_summary_write(self, _summary: Summary) {}
+  fn start_summary_write(edit self, summary: Summary) { @wakes[@wakes.size - 1].summary = summary }
 }
 
 fn was_read(reading: Reading, wakes: [Wake]) -> Bool {
@@ -106,15 +113,18 @@ test "the rules hold whatever the board says" (seed: u64, settle_ms: u8, is_narr
     }
 
     // No step of this board takes more than 5 s.
-    if report.trigger is not none or report.picture is not none or not was_camera_on {
-      silent_since = wake.at
-    }
+    has_news = report.trigger is not none
+      or report.picture is not none
+      or report.summary is not none
+      or report.receipt is not none
+    if has_news or not was_camera_on { silent_since = wake.at }
 
     was_camera_on = wake.pins.is_camera_on
     if was_camera_on { expect wake.at - silent_since <= 17s + 5s }
 
     if wake.pins.is_charger_on {
       expect wake.pins.is_camera_on and wake.status.card is not :busy and not wake.has_started_write
+      expect wake.summary is none
     }
 
     if wake.threshold is some(level) { expect bounds.lowest <= level <= bounds.highest }
@@ -199,5 +209,96 @@ test "encounters end on time, and their summaries add up, whatever the board say
     if report.trigger is some(trigger) { expect animal_of(trigger).encounter == number }
     if report.trigger is some(:miss(_)) { unfinished -= 1 }
     if report.picture is not none { unfinished -= 1 }
+  }
+}
+
+// What the card's record says of a write that began at this wake: its fate, and at which wake.
+fn end_of_write(start: Int, wakes: [Wake]) -> (Int, SummaryFate)? {
+  for index in start + 1..wakes.size {
+    match wakes[index].status.card {
+      :idle => return (index, SummaryFate.saved)
+      :failed => return (index, SummaryFate.card_failed)
+      :busy => if wakes[index].at - wakes[start].at > 5s { return (index, SummaryFate.card_stuck) }
+    }
+  }
+
+  none
+}
+
+fn can_take_summary(wake: Wake) -> Bool {
+  wake.status.camera is :ready and wake.status.card is not :busy
+}
+
+// Checks a summary that was reported at the wake `start`, and given up on unwritten at `end`.
+fn audit_wait(start: Int, end: Int, fate: SummaryFate, wakes: [Wake]) {
+  expect fate == if wakes[end].status.card is :busy { :card_stuck } else { :camera_stuck }
+  expect wakes[end].at - wakes[start].at > 5s
+  for index in start + 1..=end {
+    if wakes[end].at - wakes[index].at <= 5s {
+      expect wakes[index - 1].pins.is_camera_on and not can_take_summary(wakes[index])
+    }
+  }
+}
+
+test "each summary is written at most once and has one true fate, whatever the board says" (
+  seed: u64,
+) {
+  (encounter_gap, hangs) = each((0s, 0.0), (0s, 0.9), (4s, 0.8))
+  var driver = Driver(Settings { bounds: Bounds(40, 40), encounter_gap })
+  var board = Hostile { dice: random.new(seed), hangs }
+  var reports = List<Report>(), unfinished = 0
+  for index in 0..1500 {
+    was_on = board.wakes.last()?.pins.is_camera_on == true
+    before = driver.open_encounter()
+    report = with Board = edit board { driver.step() }
+    reports.push(report)
+
+    // This counts the animals that are waiting and the pictures that are in hand.
+    if driver.open_encounter() is some(open) and open.last_at != before?.last_at { unfinished += 1 }
+    if report.trigger is some(:miss(_)) { unfinished -= 1 }
+    if report.picture is not none { unfinished -= 1 }
+
+    wake = board.wakes[index]
+    if wake.summary is not none {
+      expect was_on and wake.pins.is_camera_on and can_take_summary(wake) and unfinished == 0
+    }
+
+    if driver.has(:wary) and wake.pins.is_camera_on and not was_on {
+      expect unfinished > 0 or report.trigger is not none
+    }
+  }
+
+  wakes = board.wakes
+  summaries = reports.filter_map(report => report.summary)
+  written = wakes.filter_map(wake => wake.summary)
+  expect written == summaries.filter(summary => written.has(summary))
+  expect reports.all(
+    report => report.receipt is none or summaries.any(each => each == report.receipt?.summary)
+  )
+
+  // `free_from` is the wake at which the last summary that was taken in got its fate.
+  var free_from = 0
+  for start, report in reports {
+    summary = report.summary else continue
+    expect reports.count(each => each.receipt?.summary == summary) <= 1
+    if start < free_from {
+      expect report.receipt == Receipt { summary, fate: :skipped } and not written.has(summary)
+      continue
+    }
+
+    free_from = reports.find_where(each => each.receipt?.summary == summary) else reports.size
+    ending = reports.get(free_from)?.receipt.map(receipt => (free_from, receipt.fate))
+    if wakes.find_where(wake => wake.summary == summary) is some(began) {
+      expect began >= start and ending == end_of_write(began, wakes)
+      for wake in wakes[began..free_from] {
+        expect wake.pins.is_camera_on and not wake.pins.is_charger_on and not wake.has_fired
+      }
+    } else if ending is some((end, fate)) {
+      audit_wait(start, end, fate, wakes)
+    }
+
+    if ending is some((end, :camera_stuck | :card_stuck)) {
+      expect not wakes[end].pins.is_camera_on
+    }
   }
 }
