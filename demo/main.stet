@@ -31,6 +31,10 @@ fn run(scene: Scene, settings: Settings, length: Duration) -> Run {
       if report.picture is some(picture) and picture.fate is not :saved {
         Log.line("a picture was lost: {picture.fate}")
       }
+
+      if report.receipt is some(receipt) and receipt.fate is not :saved {
+        Log.line("summary {receipt.summary.number} was lost: {receipt.fate}")
+      }
     }
   }
 
@@ -92,6 +96,11 @@ fn tally(run: Run) -> Text {
   "{caught}, {empty.with_noun("empty picture", "empty pictures")}, {battery / microwatts / 24} days on four AA cells"
 }
 
+fn summaries_line(run: Run) -> Text {
+  reported = run.events.count(event => event is :encounter(_, _))
+  "Summaries on the card: {run.board.summaries.size} of {reported}"
+}
+
 fn main() -> u8 {
   days = match Env.args() {
     [] => 1
@@ -105,7 +114,7 @@ fn main() -> u8 {
   scene = meadow(days, 1)
   tuned = run(scene, Settings {}, 24h * days)
   for event in tuned.events { Console.print(event_line(event, scene)) }
-  Console.print("")
+  Console.print("\n{summaries_line(tuned)}\n")
   print_account(tuned.account)
 
   // Bounds with no room between them make a trap that can't tune itself.

@@ -18,3 +18,10 @@ test "an encounter's summary is printed when it ends" {
     "00:01:41  encounter 1, 00:00:21 to 00:00:41: 3 shot, 0 missed, 3 saved; 2 left to right, 1 right to left, 0 unknown",
   ]
 }
+
+test "the summaries that reached the card are counted" {
+  scene = Scene([Weather { celsius: 10.0, lux: 500.0 }], [Visit { at: 20s }, Visit { at: 2m }])
+  (saves_summaries, saved) = each((true, 2), (false, 0))
+  expect summaries_line(run(scene, Settings { saves_summaries }, 4m))
+    == "Summaries on the card: {saved} of 2"
+}
