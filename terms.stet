@@ -41,16 +41,29 @@ spec fn Driver.is_flash_ready(self, status: Status) -> Bool {
   status.is_flash_charged or not @filter.is_set_for_night()
 }
 
-// A trouble or a summary doesn't count, since it's no reason for the camera to be on.
-spec fn Report.is_silent(self) -> Bool { @trigger is none and @picture is none }
+// The summary that a step has reported, if it's meant for the card.
+spec fn Report.for_card(self, settings: Settings) -> Summary? {
+  if settings.saves_summaries { @summary } else { none }
+}
+
+// Whether a step has reported the fate of the summary that was held before it.
+spec fn Report.has_released(self) -> Bool {
+  @receipt is some(receipt) and receipt.fate is not :skipped
+}
+
+// A trouble doesn't count, since it's no reason for the camera to be on.
+spec fn Report.is_silent(self, settings: Settings) -> Bool {
+  @trigger is none and @picture is none and @for_card(settings) is none and @receipt is none
+}
 
 // A hint may come as the camera stops lingering, last two gaps, be confirmed by a wake that's up to
 // a gap late, and then wait for the camera. Or an exposure and its write may each take all of their
-// time.
+// time, and so may a summary's wait and its write. Or an animal may be confirmed as that wait ends.
 spec fn longest_silence(settings: Settings) -> Duration {
+  in_frame = settings.max_gap * settings.gaps_in_frame
   max(
-    settings.linger + settings.max_gap * 3 + settings.max_gap * settings.gaps_in_frame,
-    settings.picture_timeout * 2,
+    max(settings.linger + settings.max_gap * 3 + in_frame, settings.picture_timeout * 2),
+    if settings.saves_summaries { settings.picture_timeout + in_frame } else { 0s },
   )
 }
 
@@ -59,13 +72,22 @@ spec fn Driver.is_on_schedule(self) -> Bool {
   now = @account.elapsed
   timeout = @settings.picture_timeout
   latest_hint = @silent_since + @settings.linger + @longest_step
-  latest_confirmation = latest_hint + @settings.max_gap * 3
+  latest_write = @silent_since + timeout + @longest_step
+  latest_confirmation = if @camera.outbox is :empty {
+    latest_hint + @settings.max_gap * 3
+  } else {
+    latest_write
+  }
+
   is_stage_in_time = match @camera.work {
     :exposing(shot) => 0s <= shot.at <= @silent_since and now <= shot.at + timeout
-    :writing(_, since) =>
-      0s <= since <= @silent_since + timeout + @longest_step and now <= since + timeout
+    :writing(_, since) => 0s <= since <= latest_write and now <= since + timeout
+    :idle if @camera.outbox is :writing(_, since) =>
+      0s <= since <= latest_write and now <= since + timeout
     :idle if @camera.waiting is some(Sighting { evidence, .. }) =>
       evidence.second.at <= latest_confirmation and not has_left(evidence, now, @settings)
+    :idle if @camera.outbox is :waiting(_, since) =>
+      since <= @silent_since and now <= since + timeout
     :idle if @detector is :following(pulse) => pulse.hinted_at <= latest_hint
     :idle => now <= @silent_since + @settings.linger
   }
@@ -74,6 +96,7 @@ spec fn Driver.is_on_schedule(self) -> Bool {
     and @longest_step >= 0s
     and if @camera.is_powered { is_stage_in_time } else { @camera.work is :idle }
     and if @detector is :following(pulse) { 0s <= now - pulse.hinted_at <= @settings.max_gap * 2 }
+    and if @camera.outbox is :waiting(_, since) { 0s <= since <= now }
     and if not @camera.is_occupied() and @camera.last_occupied is some(at) { at <= @silent_since }
 }
 
@@ -81,20 +104,40 @@ spec fn can_write(status: Status) -> Bool {
   status.camera is :has_picture and status.card is not :busy
 }
 
+spec fn can_write_summary(status: Status) -> Bool {
+  status.camera is :ready and status.card is not :busy
+}
+
+// Whether a wake's status shows a summary kept waiting by the camera or the card, and nothing else.
+spec fn Driver.is_stalled(self, status: Status) -> Bool {
+  @pins.is_camera_on and @camera.work is :idle and not can_write_summary(status)
+}
+
 spec fn has_hung(report: Report) -> Bool {
-  report.picture is some(picture) and picture.fate is :camera_stuck | :card_stuck
+  (report.picture is some(picture) and picture.fate is :camera_stuck | :card_stuck)
+    or has_summary_hung(report.receipt)
+}
+
+// A summary that's held for a wary trap's next animal isn't work in hand.
+spec fn Driver.has_summary_to_write(self) -> Bool {
+  @camera.outbox is not :empty and (@pins.is_camera_on or not @has(:wary))
 }
 
 spec fn Driver.has_work(self) -> Bool {
   @detector is :following(_)
     or @camera.waiting is not none
     or @camera.work is not :idle
+    or @has_summary_to_write()
     or @pins.is_charger_on
     or @pins.motor is not :off
 }
 
 spec fn Driver.is_idle(self) -> Bool {
-  @detector is :quiet and @pins == Pins {} and not @camera.is_powered and not @camera.is_occupied()
+  @detector is :quiet
+    and @pins == Pins {}
+    and not @camera.is_powered
+    and not @camera.is_occupied()
+    and not @has_summary_to_write()
 }
 
 spec fn Driver.trusts_comparator(self) -> Bool {

@@ -7,7 +7,7 @@ must only panic explicitly
 part terms
 
 import ./board { Board, Pins, Status }
-import ./core/camera { Camera, Sighting, Situation, has_left, sighting_of }
+import ./core/camera { Camera, Sighting, Situation, has_left, has_summary_hung, sighting_of }
 import ./core/detector { Detector, completes_pair, is_confirmation }
 import ./core/encounters { Encounters, adds_up }
 import ./core/energy
@@ -112,6 +112,9 @@ pub unique type Driver {
 
   // The last wake that found the camera off, or that had something to report.
   silent_since: ProofOnly<Duration> = proof_only(0s),
+
+  // The number of the last summary whose write was started.
+  last_written: ProofOnly<Int> = proof_only(0),
 }
   claim @disturbed_at <= @account.elapsed and @pins.motor == @filter.motor
   claim @pins.is_camera_on == @camera.is_powered and (@camera.is_powered or @camera.work is :idle)
@@ -165,6 +168,18 @@ pub unique type Driver {
         == summary.shots + summary.misses + if @camera.waiting is none { 0 } else { 1 }
   }
 
+  // The camera is on for an animal's sake or for a summary, and the card takes one write at a time.
+  claim if @camera.is_alert { @camera.is_powered }
+  claim if @camera.outbox is :empty { @camera.is_powered == @camera.is_alert }
+  claim if @camera.outbox is :writing(_, _) { @camera.is_powered and @camera.work is :idle }
+
+  // A summary that's waiting is of an encounter that has ended, and is newer than all on the card.
+  claim @settings.saves_summaries or @camera.outbox is :empty
+  claim @last_written <= @encounters.ended()
+  claim if @camera.outbox is :waiting(summary, _) {
+    @last_written < summary.number <= @encounters.ended()
+  }
+
   // No follower is expected once the herd limit is reached, so with a limit of 1 none ever is.
   claim if @herd.leader is not none {
     @detector is :restless(_)
@@ -183,6 +198,7 @@ pub fn Driver.new(settings: Settings = Settings {}) -> Driver {
   claim every trouble: Trouble { not result.has(trouble) }
   claim result.open_encounter() is none and result.encounters.ended() == 0
   claim result.encounters.triggers == [] and result.encounters.pictures == []
+  claim result.camera.outbox is :empty
 
   Driver { settings }
 }
@@ -331,11 +347,16 @@ pub fn Driver.step(edit self) -> Report uses board.Board {
   claim before Board.set_pins(pins) {
     not pins.is_charger_on
       or (Board.start_write never called
+        and Board.start_summary_write never called
         and last Board.read returned status
         and status.card is not :busy)
   }
 
   claim before Board.start_write(_) {
+    last Board.set_pins(pins) returned _ and not pins.is_charger_on
+  }
+
+  claim before Board.start_summary_write(_) {
     last Board.set_pins(pins) returned _ and not pins.is_charger_on
   }
 
@@ -392,16 +413,19 @@ pub fn Driver.step(edit self) -> Report uses board.Board {
 
   claim last Board.read returned status
     and @pins.is_charger_on
-      == (@pins.is_camera_on
+      == (@camera.is_alert
         and not (old self).is_flash_ready(status)
         and @camera.work is :idle
+        and @camera.outbox is not :writing(_, _)
         and status.card is not :busy)
 
   // A confirmed animal is shot at the first wake that allows it, and is a miss exactly when it has
   // left the frame. The reason for a miss is true.
   claim last Board.read returned status
     and if @animal(result) is some(evidence) {
-      is_free = old @camera.work is :idle or (result.picture is not none and not has_hung(result))
+      is_free = (old @camera.work is :idle or result.picture is not none)
+        and (old @camera.outbox is not :writing(_, _) or result.has_released())
+        and not has_hung(result)
       is_camera_ready = old @pins.is_camera_on and is_free and status.camera is :ready
       is_flash_ready = (old self).is_flash_ready(status)
 
@@ -464,7 +488,12 @@ pub fn Driver.step(edit self) -> Report uses board.Board {
   // on when the camera is.
   claim @longest_step == max(old @longest_step, @now() - old @now())
   claim @silent_since
-    == if old @pins.is_camera_on and result.is_silent() { old @silent_since } else { @now() }
+    == if old @pins.is_camera_on and result.is_silent(@settings) {
+      old @silent_since
+    } else {
+      @now()
+    }
+
   claim if (old self).is_on_schedule() and (@pins.is_camera_on or @pins.is_charger_on) {
     @now() <= @silent_since + longest_silence(@settings) + @longest_step
   }
@@ -522,7 +551,8 @@ pub fn Driver.step(edit self) -> Report uses board.Board {
     @animal(result) is not none
   }
 
-  // Nothing else keeps it on either, for longer than it lingers after an animal or its picture.
+  // Nothing but a summary keeps it on either, for longer than it lingers after an animal or its
+  // picture. Not even that keeps the charger on.
   claim @camera.last_occupied
     == if @animal(result) is none and old @camera.work is :idle {
       old @camera.last_occupied
@@ -530,7 +560,8 @@ pub fn Driver.step(edit self) -> Report uses board.Board {
       @now()
     }
 
-  claim if @has(:wary) and (@pins.is_camera_on or @pins.is_charger_on) {
+  claim if @has(:wary)
+      and ((@pins.is_camera_on and @camera.outbox is :empty) or @pins.is_charger_on) {
     @camera.last_occupied is some(at) and (at == @now() or @now() - at < @settings.linger)
   }
 
@@ -611,6 +642,105 @@ pub fn Driver.step(edit self) -> Report uses board.Board {
     adds_up(summary, @encounters.triggers, @encounters.pictures)
   }
 
+  // Rule 10: a summary on the card is one that was reported, and each is newer than the last.
+  claim Board.start_summary_write.calls.size <= 1
+  claim every Board.start_summary_write(written) returned _ {
+    (written == result.summary or written == (old @camera.outbox).held())
+      and old @last_written < written.number
+      and @last_written == written.number
+  }
+
+  claim Board.start_summary_write called or @last_written == old @last_written
+  claim if not @settings.saves_summaries {
+    Board.start_summary_write never called and result.receipt is none
+  }
+
+  // The board is only given one that it can take, and never ahead of an animal or a picture.
+  claim before Board.start_summary_write(_) {
+    last Board.read returned status and can_write_summary(status)
+  }
+
+  claim if Board.start_summary_write called {
+    old @pins.is_camera_on
+      and @pins.is_camera_on
+      and @camera.waiting is none
+      and @camera.work is :idle
+      and Board.start_write never called
+      and Board.fire_shutter never called
+  }
+
+  // It's written at the first wake that allows it. Until then, its wait is timed from the last wake
+  // at which the camera or the card wasn't to blame.
+  claim last Board.read returned status and {
+    is_new = old @camera.outbox is :empty or result.has_released()
+    is_free = old @pins.is_camera_on and not has_hung(result) and not @camera.is_occupied()
+    match @camera.outbox {
+      :empty => Board.start_summary_write never called
+      :waiting(_, since) => Board.start_summary_write never called
+        and not (is_free and can_write_summary(status))
+        and if not is_new and (old self).is_stalled(status) {
+          @camera.outbox == old @camera.outbox
+        } else {
+          since == @now() and (is_new or old @camera.outbox is :waiting(_, _))
+        }
+      :writing(held, since) => if not is_new and old @camera.outbox is :writing(_, _) {
+        Board.start_summary_write never called and @camera.outbox == old @camera.outbox
+      } else {
+        Board.start_summary_write(held) called and since == @now()
+      }
+    }
+  }
+
+  // The camera is on for a summary until its fate, as far as rule 7 allows. It's otherwise on just
+  // as it would be for the hints and the animals, so a summary never makes it linger.
+  claim @pins.is_camera_on
+    == (@camera.is_alert
+      or (@camera.outbox is not :empty
+        and not has_hung(result)
+        and (old @pins.is_camera_on or not @has(:wary))))
+
+  claim {
+    is_needed = @animal(result) is not none
+      or old @camera.work is not :idle
+      or (@detector is :following(_) and not @has(:wary))
+    is_lingering =
+      old @camera.is_alert and @camera.last_occupied is some(at) and @now() - at < @settings.linger
+    @camera.is_alert == (not has_hung(result) and (is_needed or is_lingering))
+  }
+
+  // Rule 11: each summary is held until its fate is reported, or is reported as skipped at once
+  // because another still is.
+  claim {
+    held = (old @camera.outbox).held()
+    fresh = result.for_card(@settings)
+    if held is none {
+      result.receipt is none and @camera.outbox.held() == fresh
+    } else if result.has_released() {
+      result.receipt?.summary == held and @camera.outbox.held() == fresh
+    } else {
+      result.receipt?.summary == fresh and @camera.outbox.held() == held
+    }
+  }
+
+  // Any other fate is what the card said of that summary's write, or the part that timed out.
+  claim last Board.read returned status and {
+    timeout = @settings.picture_timeout
+    (if result.has_released() { result.receipt?.fate } else { none }) == match old @camera.outbox {
+      :empty => none
+      :waiting(_, since) if not (old self).is_stalled(status) or @now() - since <= timeout => none
+      :waiting(_, _) => if status.card is :busy {
+        SummaryFate.card_stuck
+      } else {
+        SummaryFate.camera_stuck
+      }
+      :writing(_, since) => match status.card {
+        :idle => SummaryFate.saved
+        :failed => SummaryFate.card_failed
+        :busy => if @now() - since > timeout { SummaryFate.card_stuck } else { none }
+      }
+    }
+  }
+
   // Herds. A follower is expected after exactly the large animals that are below the herd limit.
   claim if @newcomer(result, old @camera) is some(Sighting { evidence, place, .. }) {
     is_large = Int(evidence.first.signal).abs() >= large_level(evidence, @settings)
@@ -686,8 +816,9 @@ pub fn Driver.step(edit self) -> Report uses board.Board {
   }
 
   @triggered_at = proof_only(if report.trigger is none { @triggered_at } else { now })
+  @last_written = proof_only(orders.summary_write?.number else @last_written)
   @silent_since =
-    proof_only(if @pins.is_camera_on and report.is_silent() { @silent_since } else { now })
+    proof_only(if @pins.is_camera_on and report.is_silent(@settings) { @silent_since } else { now })
   if is_disturbing(@filter, @camera) {
     @disturbed_at = now
     @detector = detector.restless_from(now)

@@ -65,6 +65,10 @@ pub spec fn sighting_of(trigger: Trigger) -> Sighting {
   }
 }
 
+pub spec fn has_summary_hung(receipt: Receipt?) -> Bool {
+  receipt is some(Receipt { fate: :camera_stuck | :card_stuck, .. })
+}
+
 pub spec fn Camera.shot_in_hand(self) -> Shot? {
   match @work {
     :idle => none
@@ -108,7 +112,8 @@ pub inline fn Camera.advance(edit self, situation: Situation, settings: Settings
   claim if old @waiting is some(Sighting { evidence, .. }) {
     is_ready = old @is_powered
       and old @work is :idle
-      and old @outbox is :empty
+      and old @outbox is not :writing(_, _)
+      and not has_summary_hung(result.receipt)
       and situation.status.camera is :ready
       and (situation.status.is_flash_charged or not situation.needs_flash)
 
@@ -122,12 +127,12 @@ pub inline fn Camera.advance(edit self, situation: Situation, settings: Settings
   // A trusted hint starts an idle camera, and at night its charger.
   claim if situation.is_expecting
       and not (old self).is_occupied()
-      and old @outbox is :empty
-      and situation.summary is none {
+      and not has_summary_hung(result.receipt) {
     status = situation.status
+    is_card_free = status.card is not :busy and @outbox is not :writing(_, _)
     @is_powered
       and result.should_charge
-        == (situation.needs_flash and not status.is_flash_charged and status.card is not :busy)
+        == (situation.needs_flash and not status.is_flash_charged and is_card_free)
   }
 
   now = situation.now

@@ -9,6 +9,13 @@ pub data Receipt { summary: Summary, fate: SummaryFate }
 // The time is when the wait or the write began.
 pub type Outbox = empty | waiting(Summary, Duration) | writing(Summary, Duration)
 
+pub spec fn Outbox.held(self) -> Summary? {
+  match self {
+    :empty => none
+    :waiting(summary, _) | :writing(summary, _) => summary
+  }
+}
+
 // Lets go of the summary if its fate is now known. `has_turn` means that since the last wake the
 // camera has been on, with no picture in hand.
 pub fn Outbox.settle(
