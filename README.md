@@ -111,35 +111,41 @@ These are proved of `Driver.step`, for any settings and whatever the board answe
 4. **The thresholds** stay within the owner's bounds, and the comparator is only ever set to the hint threshold. More background movement never lowers a threshold, and air that's nearer the coat's temperature never raises one.
 5. **No animal is dropped once it's confirmed.**
    - It's shot at the first wake that finds the camera ready and free of any picture or summary's write, and the flash charged if the filter is set for the night. If it has left the frame by then, it's reported as a miss, with the true reason, and is never shot.
-   - A quiet driver takes every hint, and never passes over a second pulse that matches the first one's peak. Once it's done with a hint, the sensor has settled and no animal is waiting, half a second of calm makes it quiet again. Until then it takes no hint but an expected follower's.
+   - A quiet driver takes every hint. While it's following one, it never passes over a second pulse that matches the first one's peak.
+   - While it's waiting for calm, it takes no hint but an expected follower's. Once the sensor has settled and no animal is waiting, half a second of calm makes it quiet again. So does any reading under the hint threshold after ten seconds without calm.
    - The camera is on for every waiting animal, and for every hint unless the trap is wary, except at the one wake that resets it after a hang. At night the flash charges too, whenever no picture is in hand, no summary is being written and the card allows.
    - Each picture is written at most once, as soon as the camera has it and the card is free. Its fate is reported once, and is what the board said or the part that timed out.
 6. **Nothing stays on.**
-   - One hint lasts for at most twice `max_gap`. The camera is never on for more than 17 s, plus the longest step so far, without a shot, a miss, a picture's fate, a summary for the card or its fate being reported. That's with the default settings, and `longest_silence` in [terms.stet](terms.stet) has the formula. The charger is on only while the camera is.
+   - One hint lasts for at most twice `max_gap`. The camera is never on for more than 17 s, plus the longest step so far, without a report of an animal, a picture or a summary for the card. That's with the default settings, and `longest_silence` in [terms.stet](terms.stet) has the formula. The charger is on only while the camera is.
    - Every step asks to sleep: for 10 ms while there's work in hand, for a second when there's nothing to do and the comparator isn't resting, and otherwise for at least 50 ms. It ends if the board's operations do, and no sum or conversion in it can overflow, short of counting 2⁶³ animals.
    - Of any 21 sleeps in a row, at least one lasts 50 ms or is out of the comparator's reach. After 20 that it cut under 50 ms, unless the last gave a hint, it's chattering and isn't used for a minute. That trouble ends at the first sleep on it that lasts 50 ms.
-7. **While the trap is wary,** the camera is switched on only for a confirmed animal. It and the charger stay on only for an animal or its picture, and for `linger` after, except that a summary keeps the camera on until its fate. All of rule 5 holds then too. The trap is wary from the fifth false alarm of a run until ten minutes pass without one, and a false alarm is never a confirmation and never moves the background.
+7. **While the trap is wary,** the camera is switched on only for a confirmed animal. It and the charger stay on only for an animal or its picture, and for `linger` after. A summary also keeps the camera on until its fate. All of rule 5 holds then too. The trap is wary from the fifth false alarm of a run until ten minutes pass without one, and a false alarm is never a confirmation and never moves the background.
 8. **Reports of trouble.** A new driver has none, and a step reports that one began or ended exactly when the answer of `has` changes. So each trouble's reports take turns.
 9. **Encounters.**
    - A confirmation joins the open encounter or begins one, and nothing else does either. Places count up from 1 with no gaps. The shot that's written to the card is the one that was reported, with the same numbers.
    - An encounter ends at exactly the first wake that's past its gap and begins with no animal waiting and no picture in hand, and that step reports its summary. The summaries are numbered 1, 2, 3 and so on, and no shot, miss or picture's fate comes after its encounter's summary.
    - Each count in a summary, including the open encounter's, is that of the shots, misses and saved pictures that the steps have reported for it. Its times are those of its first and last confirmations.
 10. **Summaries on the card.**
-    - Each one that's given to the board is exactly one that a step reported, and has a higher number than the last, so none is written twice or out of order.
-    - Its write begins at the first wake that finds the camera on and ready and the card not busy, and that cuts no power and leaves no animal waiting and no picture in hand. It begins at no other.
+    - Each summary that's given to the board is exactly one that a step reported. It has a higher number than the last, so none is written twice or out of order.
+    - A held summary's write begins at exactly the first wake that allows it. The camera has to be on and ready, and the card not busy. That wake mustn't cut the power, or leave an animal waiting or a picture in hand.
     - The camera is on while a summary is held, except at a wake that resets it after a hang, or if it's off and the trap is wary. A summary never starts the charger or makes the camera linger.
-11. **Their fates.** Each summary is held until its fate is reported, once, and is `skipped` exactly when an earlier one is still held. Any other fate is what the card said after that summary's write began, or the part that timed out, which has its power cut. Time with the camera off or a picture in hand never counts toward that. With `saves_summaries` off, none is written or has a fate.
+11. **Their fates.** Each summary is held until its fate is reported, once, and is `skipped` exactly when an earlier one is still held. Any other fate is what the card said after that summary's write began, or names the part that timed out and had its power cut. Time with the camera off or a picture in hand never counts toward the timeout. With `saves_summaries` off, none is written or has a fate.
 
-**Herds.** All of the above holds while the trap follows a herd. It expects a follower after exactly the large animals that are below the herd limit, both by their place and by the count since the last calm, so with a limit of 1 it never does. For up to five seconds, while it's still waiting for calm and isn't ignoring the sensor, it takes a follower's reading as a hint at once, provided that the clock has moved since the last animal. The background doesn't move while it expects one.
+**Herds.** All of the above holds while the trap follows a herd.
+- It expects a follower after a confirmation exactly when the first pulse is large and the animal is below the herd limit. That goes both by its place and by the count since the last calm, so with a limit of 1 it never expects one.
+- It then takes a follower's reading as a hint at once, unless it's ignoring the sensor or the clock hasn't moved since the last animal.
+- The background doesn't move while it expects one. That ends after five seconds, when it's quiet again, or at the follower's hint. If that hint comes to nothing, the rest of the herd can be learned as grass.
 
 ### Where the proofs stop
 - They're about the driver's calls to the board. They take it that the laps and the status are true, that the pins are obeyed, and that your sensor stops ringing within `settle`.
+- They're about one driver, from when it was made. A reset loses the open encounter and any held summary, and numbers start again at 1, so a card can have two summaries with the same number.
 - A reading and a shot are dated by the start of their wake. "Left the frame" means `gaps_in_frame` gaps after the confirmation, by that clock.
 - Rule 6 limits each spell that the camera is on, and not how often a new hint starts another. Wariness does that, but which hints are false alarms is only tested. Spikes that always pair up can still keep the camera on (see Limits).
 - Rule 11 says that a held summary is never dropped, and not how soon it gets its fate. A wary trap may hold it for as long as it's wary.
 - The limit on the comparator is a count of sleeps. The share of time asleep also depends on how long a wake takes, and is only tested.
 - Which way the thresholds move is proved of the tuner, and that a hint can't renew itself is proved of the detector. That the step doesn't undo those is only tested.
-- Rule 5 starts at a confirmation. Whether an animal gets that far is only tested, and one that doesn't makes no miss. A confirmation is any two readings that match, so they may be from two different things, such as a glint and an animal.
+- Rule 5 starts at a confirmation. Whether an animal gets that far is only tested, and one that doesn't makes no miss.
+- A confirmation is any two readings that match, so they may be from a glint and an animal, or from two animals. A summary is proved to agree with the reports, and not with what really passed. Its directions can be wrong, even for a whole herd ([REVIEWS.md](REVIEWS.md)).
 
 ## What's only tested
 On simulated boards:
