@@ -1,8 +1,8 @@
 // The whole driver on the simulated board, which panics if a rule of the hardware is broken.
 import random
 import trapwake {
-  Account, Bounds, Change, Driver, Fate, Load, Miss, MissReason, Receipt, Settings, Shot, Summary,
-  SummaryFate, Thresholds, Trigger, Trouble,
+  Account, Bounds, Change, Direction, Driver, Fate, Load, Miss, MissReason, Receipt, Settings, Shot,
+  Summary, SummaryFate, Thresholds, Trigger, Trouble,
 }
 import trapwake/board { Board, Pins }
 import trapwake/scene { Glint, Scene, Spike, Visit, Weather }
@@ -748,4 +748,28 @@ test "a fox that comes at any moment of a summary's write is photographed, and b
   trial.run_until(150s)
   expect trial.subjects() == ["fox", "fox"]
   expect trial.board.summaries.size == 2 and trial.board.summaries == trial.reported()
+}
+
+// Six deer in file, each arriving one crossing after the last. They're named as `in_file`'s are.
+fn six_deer(from: Duration, is_from_left: Bool = true, crossing: Duration = 3s) -> List<Visit> {
+  in_file(List.filled(6, 1800), from, crossing, is_from_left)
+    .map(visit => Visit { ..visit, crossing })
+}
+
+// The direction of each shot and miss.
+fn Trial.directions(self) -> List<Direction> {
+  @triggers.map(trigger => match trigger {
+    :shot(Shot { evidence, .. }) | :miss(Miss { evidence, .. }) => evidence.direction
+  })
+}
+
+test "a glint doesn't reverse the herd behind it" {
+  herd = six_deer(each(21.5s, 22s, 23s), is_from_left: false)
+  var trial = Trial(Scene([mild], herd, [Glint { at: 20s }]))
+  var unlit = Trial(Scene([mild], herd))
+  trial.run_until(110s)
+  unlit.run_until(110s)
+  expect trial.subjects() == names(6)
+  expect trial.board.summaries is [Summary { shots: 6, left_to_right: 0, .. }]
+  expect unlit.board.summaries is [Summary { shots: 6, right_to_left: 6, .. }]
 }
