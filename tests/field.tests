@@ -773,3 +773,22 @@ test "a glint doesn't reverse the herd behind it" {
   expect trial.board.summaries is [Summary { shots: 6, left_to_right: 0, .. }]
   expect unlit.board.summaries is [Summary { shots: 6, right_to_left: 6, .. }]
 }
+
+const windy_afternoon = Weather { celsius: 25.0, lux: 20_000.0, grass: 140.0 }
+
+test "no deer of a herd in afternoon wind goes the wrong way" {
+  from = 1s * each(100..200)
+  var trial = Trial(Scene([windy_afternoon], six_deer(from)))
+  trial.run_until(from + 25s)
+  expect trial.board.photos.size > 0 and not trial.directions().has(:right_to_left)
+}
+
+test "no deer past the herd limit goes the wrong way in a frost" {
+  herd =
+    in_file(List.filled(40, 1800), spacing: 2.5s).map(visit => Visit { ..visit, crossing: 2.5s })
+  var trial = Trial(Scene([Weather { ..mild, celsius: -10.0 }], herd))
+  trial.run_until(130s)
+  expect trial.subjects()[..20] == names(20)
+  expect trial.directions()[..20] == List.filled(20, Direction.left_to_right)
+  expect not trial.directions().has(:right_to_left)
+}
