@@ -792,3 +792,45 @@ test "no deer past the herd limit goes the wrong way in a frost" {
   expect trial.directions()[..20] == List.filled(20, Direction.left_to_right)
   expect not trial.directions().has(:right_to_left)
 }
+
+fn heading(is_from_left: Bool) -> Direction {
+  if is_from_left { :left_to_right } else { :right_to_left }
+}
+
+test "a fox that comes the other way is unknown, until there have been two seconds of calm" {
+  // The first fox's signal is calm from 21.96 s, and the second's hint is 0.04 s after it comes.
+  (at, is_parted) = each((23s, false), (23.8s, false), (24s, true), (25s, true))
+  is_from_left = each(true, false)
+  scene = Scene([each(mild, mild_night)], [fox(20s), Visit { ..fox(at), is_from_left }])
+  var trial = Trial(scene, Settings { encounter_gap: each(0s, 1m) })
+  trial.run_until(30s)
+  expect trial.subjects() == ["fox", "fox"]
+  expect trial.directions() == [
+    Direction.left_to_right,
+    if is_parted or is_from_left { heading(is_from_left) } else { :unknown },
+  ]
+}
+
+test "everything close behind an unknown animal is unknown" {
+  visits = [20s, 23s, 26s, 31s].map(at => Visit { ..fox(at), is_from_left: at != 23s })
+  var trial = Trial(Scene([mild], visits))
+  trial.run_until(100s)
+  expect trial.directions() == [Direction.left_to_right, :unknown, :unknown, :left_to_right]
+  expect trial.board.summaries is [Summary { left_to_right: 2, right_to_left: 0, unknown: 2, .. }]
+}
+
+test "wind never turns a deer in a herd round" (
+  seed: u64,
+  wind: Percent,
+  slowness: Percent,
+  is_from_left: Bool,
+) {
+  // The trap has had time to learn the wind, which is too weak to hide the first deer.
+  weather = Weather { ..windy_afternoon, grass: 1.4 * F64(wind) }
+  var trial =
+    Trial(Scene([weather], six_deer(100s, is_from_left, between(2s, 4s, slowness)), seed: seed))
+  trial.run_until(99s)
+  before = trial.triggers.size
+  trial.run_until(130s)
+  expect not trial.directions()[before..].has(heading(not is_from_left))
+}

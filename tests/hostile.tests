@@ -302,3 +302,35 @@ test "each summary is written at most once and has one true fate, whatever the b
     }
   }
 }
+
+// Whether the readings show two seconds of calm on end between these times, with a hint threshold
+// of 40. A calm lasts from its first reading until the one that ends it.
+fn has_long_calm(from: Duration, to: Duration, wakes: [Wake]) -> Bool {
+  between = wakes.filter(wake => from <= wake.at <= to)
+  for start, first in between {
+    for last in between[start..] {
+      if last.at - first.at >= 2s { return true }
+      if Int(last.status.signal).abs() >= 40 { break }
+    }
+  }
+
+  false
+}
+
+test "an animal close behind another goes its way or is unknown, whatever the board says" (
+  seed: u64,
+) {
+  var driver = Driver(Settings { bounds: Bounds(40, 40), encounter_gap: each(0s, 1m) })
+  var board = Hostile { dice: random.new(seed) }, last: Evidence? = none
+  for _ in 0..1000 {
+    report = with Board = edit board { driver.step() }
+    evidence = report.trigger.map(animal_of)?.evidence else continue
+    if last is some(ahead) and not has_long_calm(ahead.second.at, evidence.hinted_at, board.wakes) {
+      expect evidence.direction is :unknown or evidence.direction == ahead.direction
+    }
+
+    last = evidence
+  }
+
+  expect last is not none
+}
