@@ -17,6 +17,7 @@ SPEC.md names no hardware. The driver assumes one signed reading (the left eleme
 9. Every shot and miss belongs to exactly one encounter. Each encounter that ends is reported once, in order, and its summary agrees exactly with the shots, misses and pictures' fates that were reported for it.
 10. A summary on the card is exactly the one that was reported. None is written twice, and they're written in order.
 11. No summary is dropped without its fate being reported, and that fate is true.
+12. An animal that's close behind another is never reported as going the opposite way to it.
 
 Following a herd weakens none of these. With `saves_summaries` off, no summary is written or has a fate.
 
@@ -43,6 +44,8 @@ Following a herd weakens none of these. With `saves_summaries` off, no summary i
 - Unless the trap is wary, a lone pulse waits `max_gap` for its pair. After half a second of calm, a strong pulse on the same side takes its place, and it counts as a false alarm.
 - The second pulse has to be at least a third of the first, which rules out a glint of sun and its rebound.
 - In air that's hotter than the coat, the pulses come in the other order, and the direction allows for that. Within two degrees of the coat, the direction is `unknown`. So it is if there was half a second of calm between the pulses.
+- An animal is **close behind** the last confirmed one, whatever their encounters, unless the signal was calm for two seconds on end between that confirmation and its own hint. It then keeps its direction only if that's the one that was reported for the animal ahead, and is otherwise `unknown`. That changes nothing but directions.
+- Those two seconds run from the first reading under the hint threshold to the next that isn't. The trap's own noise ends a calm like any other movement.
 - The sensor is ignored while a confirmed animal waits for the camera.
 - While the filter is set for the night, an animal is missed if the flash isn't charged in time. It isn't photographed without it.
 - A hint lasts for at most twice `max_gap`, even if the signal is still rising. The camera goes off as soon as a hint comes to nothing, unless a summary needs it. It lingers only after a confirmed animal.

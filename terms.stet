@@ -26,6 +26,12 @@ spec fn Driver.is_follower(self, status: Status, now: Duration) -> Bool {
     and Int(status.signal).abs() >= large_level(leader, @settings)
 }
 
+// When the signal had first been calm for two seconds since the last animal, as of a wake at `now`.
+spec fn Driver.parted_at(self, now: Duration) -> Duration? {
+  if @trail.parted_at is not none { return @trail.parted_at }
+  if @trail.calm_since is some(since) and now - since >= 2s { now } else { none }
+}
+
 // The thresholds that a wake's reading is judged by, before it has moved the background.
 spec fn Driver.thresholds_with(self, background: Background) -> Thresholds {
   tuner.thresholds(@settings, @air, background.strength())

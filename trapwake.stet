@@ -15,6 +15,7 @@ import ./core/filter { Filter }
 import ./core/herd { Herd }
 import ./core/outbox
 import ./core/settings
+import ./core/trail { Trail }
 import ./core/troubles { Comparator, FalseAlarms, Offset }
 import ./core/tuner { Background }
 
@@ -98,6 +99,7 @@ pub unique type Driver {
   offset: Offset = Offset(),
   detector: Detector = detector.restless_from(0s),
   herd: Herd = Herd(),
+  trail: Trail = Trail(),
   camera: Camera = Camera(),
   encounters: Encounters = Encounters(),
   filter: Filter = Filter(),
@@ -741,6 +743,29 @@ pub fn Driver.step(edit self) -> Report uses board.Board {
     }
   }
 
+  // Rule 12: an animal that's close behind another is never reported as going the opposite way.
+  //
+  // It's `unknown` or goes the way of the one ahead, unless they were parted by the time of its
+  // hint.
+  claim if @newcomer(result, old @camera) is some(Sighting { evidence, .. }) {
+    is_parted = (old self).parted_at(@now()) is some(at) and at <= evidence.hinted_at
+    (is_parted or evidence.direction is :unknown or evidence.direction == old @trail.ahead)
+      and @trail.ahead == evidence.direction
+      and @trail.parted_at is none
+      and @trail.calm_since is none
+  } else {
+    @trail.ahead == old @trail.ahead and @trail.parted_at == (old self).parted_at(@now())
+  }
+
+  // The calm that parts them is timed from its first reading, and any movement ends it.
+  claim last Board.read returned status
+    and @trail.calm_since
+      == if is_hint(status, @thresholds_with(old @background)) {
+        none
+      } else {
+        (old @trail.calm_since) else @now()
+      }
+
   // Herds. A follower is expected after exactly the large animals that are below the herd limit.
   claim if @newcomer(result, old @camera) is some(Sighting { evidence, place, .. }) {
     is_large = Int(evidence.first.signal).abs() >= large_level(evidence, @settings)
@@ -889,6 +914,7 @@ fn Driver.listen(edit self, signal: i16) {
   @offset.observe(reading, @settings.bounds.lowest)
   thresholds = @thresholds()
   @herd.observe(reading, thresholds.hint)
+  @trail.observe(reading, thresholds.hint)
 
   // The trap's own noise is neither an animal nor background. And the camera takes one animal at a
   // time.
@@ -909,7 +935,7 @@ fn Driver.listen(edit self, signal: i16) {
 
   match @detector.observe(reading, thresholds, @air, @false_alarms.is_wary(), @settings) {
     :animal(evidence) => {
-      sighting = @encounters.admit(evidence)
+      sighting = @encounters.admit(@trail.add(evidence))
       @camera.confirm(sighting)
       @herd.add(sighting, @settings)
     }
