@@ -834,3 +834,24 @@ test "wind never turns a deer in a herd round" (
   trial.run_until(130s)
   expect not trial.directions()[before..].has(heading(not is_from_left))
 }
+
+test "a spike doesn't hide the deer that come from the right a second later" {
+  count = each(1, 6)
+  herd = six_deer(21s, is_from_left: false)
+  var trial = Trial(Scene([mild], herd[..count], spikes: [Spike { at: 20s }]))
+  trial.run_until(50s)
+  expect trial.subjects() == names(count) and not trial.directions().has(:left_to_right)
+}
+
+test "a bright glint doesn't hide a fox from the right" {
+  glint = Glint { at: 20s, counts: 2500.0 }
+  var trial = Trial(Scene([mild], [Visit { ..fox(22s), is_from_left: false }], [glint]))
+  trial.run_until(30s)
+  expect trial.subjects() == ["fox"] and not trial.directions().has(:left_to_right)
+}
+
+test "two glints don't hide the herd that comes well after them" {
+  var trial = Trial(Scene([mild], six_deer(25s), [Glint { at: 20s }, Glint { at: 22.5s }]))
+  trial.run_until(50s)
+  expect trial.subjects() == names(6) and trial.driver.thresholds() == resting
+}
