@@ -855,3 +855,49 @@ test "two glints don't hide the herd that comes well after them" {
   trial.run_until(50s)
   expect trial.subjects() == names(6) and trial.driver.thresholds() == resting
 }
+
+test "after half a second of calm, no glints or spikes cost an animal its trigger" (
+  seed: u64,
+  slowness: Percent,
+  size: Percent,
+  is_from_left: Bool,
+  is_night: Bool,
+) {
+  // They keep to one side, or they'd pair up. A fifth would make the trap wary.
+  var dice = random.new(seed), glints = List<Glint>(), spikes = List<Spike>(), at = 10s
+  side = if dice.chance(0.5) { 1.0 } else { -1.0 }
+  for _ in 0..each(1..=4) {
+    counts = side * F64(dice.between(200, if dice.chance(0.5) { 3000 } else { 30_000 }))
+    is_glint = dice.chance(0.5)
+    if is_glint { glints.push(Glint { at, counts }) } else { spikes.push(Spike { at, counts }) }
+    at += (if is_glint { 1s } else { 100ms }) + 1ms * dice.between(520, 3500)
+  }
+
+  crossing = between(300ms, 7s, slowness)
+  visit = Visit { at, crossing, size: 12.0 + 0.8 * F64(size), is_from_left }
+  var trial =
+    Trial(Scene([if is_night { mild_night } else { mild }], [visit], glints, spikes: spikes))
+  trial.run_until(at + 12s)
+  expect trial.triggers.size == 1 and not trial.subjects().has("nothing")
+  expect not trial.directions().has(heading(not is_from_left))
+}
+
+test "no row of glints or spikes has the camera on for more than five hints" (
+  period: Percent,
+  is_glint: Bool,
+  is_uneven: Bool,
+) {
+  // In an uneven row, each is too low to pair with the one before, or is on the same side.
+  heights = if is_uneven { [30_000.0, -3000.0, 300.0] } else { [900.0, 900.0, 900.0] }
+  row = List.filled_by(30, index => (10s + between(1.6s, 4s, period) * index, heights[index % 3]))
+  var trial = Trial(
+    if is_glint {
+      Scene([mild], glints: row.map(((at, counts)) => Glint { at, counts }))
+    } else {
+      Scene([mild], spikes: row.map(((at, counts)) => Spike { at, counts }))
+    }
+  )
+
+  trial.run_until(140s)
+  expect trial.triggers == [] and trial.board.meter.camera < 3.3s * 5
+}
