@@ -41,7 +41,8 @@ Following a herd weakens none of these. With `saves_summaries` off, no summary i
 - The 10 ms sleeps with work in hand do without the comparator, so a hint can be 10 ms later then.
 - The sensor is **off zero** once every reading for a minute has been on the same side of zero, and at least the lower bound from it. That's over at the first reading that isn't. It's only reported.
 - After a strong pulse or the trap's own noise, the signal has to be calm for half a second before another animal counts, unless that's an expected follower. If it never calms, the trap listens again after ten seconds, so grass that beats the owner's upper bound does get photographed.
-- Unless the trap is wary, a lone pulse waits `max_gap` for its pair. After half a second of calm, a strong pulse on the same side takes its place, and it counts as a false alarm.
+- Unless the trap is wary, a lone pulse waits `max_gap` for its pair. After half a second of calm, a strong pulse on the same side takes its place as a new hint, and it counts as a false alarm. So does one on the other side, once that has fallen or the wait is over, unless it has grown into the pair.
+- A hint that takes another's place only has the rest of that one's twice `max_gap` with the camera. After that the camera waits for a confirmation, and half a second of calm ends the hint, unless its pulse lasted that long too and had no rebound.
 - The second pulse has to be at least a third of the first, which rules out a glint of sun and its rebound.
 - In air that's hotter than the coat, the pulses come in the other order, and the direction allows for that. Within two degrees of the coat, the direction is `unknown`. So it is if there was half a second of calm between the pulses.
 - An animal is **close behind** the last confirmed one, whatever their encounters, unless the signal was calm for two seconds on end between that confirmation and its own hint. It then keeps its direction only if that's the one that was reported for the animal ahead, and is otherwise `unknown`. That changes nothing but directions.

@@ -43,6 +43,12 @@ spec fn is_hint(status: Status, thresholds: Thresholds) -> Bool {
   Int(status.signal).abs() >= thresholds.hint
 }
 
+spec fn Driver.trusts_hint(self) -> Bool {
+  @detector is :following(pulse)
+    and @now() - pulse.alerted_at <= @settings.max_gap * 2
+    and not @has(:wary)
+}
+
 spec fn Driver.is_flash_ready(self, status: Status) -> Bool {
   status.is_flash_charged or not @filter.is_set_for_night()
 }
@@ -94,14 +100,16 @@ spec fn Driver.is_on_schedule(self) -> Bool {
       evidence.second.at <= latest_confirmation and not has_left(evidence, now, @settings)
     :idle if @camera.outbox is :waiting(_, since) =>
       since <= @silent_since and now <= since + timeout
-    :idle if @detector is :following(pulse) => pulse.hinted_at <= latest_hint
+    :idle if @detector is :following(pulse) and @trusts_hint() => pulse.alerted_at <= latest_hint
     :idle => now <= @silent_since + @settings.linger
   }
 
   0s <= @silent_since <= now
     and @longest_step >= 0s
     and if @camera.is_powered { is_stage_in_time } else { @camera.work is :idle }
-    and if @detector is :following(pulse) { 0s <= now - pulse.hinted_at <= @settings.max_gap * 2 }
+    and if @detector is :following(pulse) {
+      pulse.alerted_at <= now and 0s <= now - pulse.hinted_at <= @settings.max_gap * 2
+    }
     and if @camera.outbox is :waiting(_, since) { 0s <= since <= now }
     and if not @camera.is_occupied() and @camera.last_occupied is some(at) { at <= @silent_since }
 }

@@ -137,6 +137,12 @@ pub unique type Driver {
       and pulse.peak.at - @disturbed_at > @settings.settle
   }
 
+  claim if @detector is :following(pulse) and pulse.rival is some(rival) {
+    pulse.has_ended
+      and @heard.has(rival.peak)
+      and pulse.peak.at <= rival.hinted_at <= rival.peak.at <= @account.elapsed
+  }
+
   // A wary trap holds on to no pulse that has ended.
   claim if @false_alarms.is_wary() and @detector is :following(pulse) { not pulse.has_ended }
 
@@ -151,8 +157,9 @@ pub unique type Driver {
   // A trigger uses up its pulses. Any that the driver has in hand came later.
   claim @triggered_at <= @account.elapsed and match @detector {
     :quiet => @triggered_at < @account.elapsed
-    :following(pulse) => @triggered_at < pulse.peak.at
-    :restless(unrest) => @triggered_at <= unrest.since <= unrest.last_movement <= @account.elapsed
+    :following(pulse) => @triggered_at < pulse.peak.at <= pulse.last_movement <= @account.elapsed
+    :restless(unrest) => @triggered_at <= unrest.since <= @account.elapsed
+      and @triggered_at <= unrest.last_movement <= @account.elapsed
   }
 
   claim if @camera.waiting is some(Sighting { evidence, .. }) { @triggered_at < evidence.first.at }
@@ -405,12 +412,15 @@ pub fn Driver.step(edit self) -> Report uses board.Board {
       }
     }
 
-  // Unless it has just hung, the camera is on for any animal or picture, and for any hint that
-  // doesn't find the trap wary. The flash charges whenever it's needed and the card allows.
+  // Unless it has just hung, the camera is on for any animal or picture, and for any hint that's
+  // trusted. The flash charges whenever it's needed and the card allows.
   claim if not has_hung(result) {
-    if @camera.is_occupied() or (@detector is :following(_) and not @has(:wary)) {
-      @pins.is_camera_on
-    }
+    if @camera.is_occupied() or @trusts_hint() { @pins.is_camera_on }
+  }
+
+  // A hint's time with the camera begins with it, unless it has taken the place of another.
+  claim if @detector is :following(pulse) {
+    pulse.alerted_at == if old @detector is :following(before) { before.alerted_at } else { @now() }
   }
 
   claim last Board.read returned status
@@ -702,9 +712,7 @@ pub fn Driver.step(edit self) -> Report uses board.Board {
         and (old @pins.is_camera_on or not @has(:wary))))
 
   claim {
-    is_needed = @animal(result) is not none
-      or old @camera.work is not :idle
-      or (@detector is :following(_) and not @has(:wary))
+    is_needed = @animal(result) is not none or old @camera.work is not :idle or @trusts_hint()
     is_lingering =
       old @camera.is_alert and @camera.last_occupied is some(at) and @now() - at < @settings.linger
     @camera.is_alert == (not has_hung(result) and (is_needed or is_lingering))
@@ -821,7 +829,9 @@ pub fn Driver.step(edit self) -> Report uses board.Board {
   situation = Situation {
     now,
     status,
-    is_expecting: is_hinted and not is_wary,
+    is_expecting: @detector is :following(pulse)
+      and pulse.may_hold_camera(now, @settings)
+      and not is_wary,
     needs_flash: @filter.is_set_for_night(),
     is_wary,
     summary: if @settings.saves_summaries { summary } else { none },

@@ -163,6 +163,14 @@ test "a crackle that beats the upper bound starts the camera five times, for one
   expect driver.thresholds() == Thresholds { hint: 80, confirm: 160 }
 }
 
+test "a pulse that takes another's place is followed in full, but doesn't renew the camera" {
+  var driver = settled()
+  expect driver.hold(900, 1ms) + driver.hold(0, 2s) + driver.hold(900, 1ms) == []
+  expect driver.hold(0, 2500ms) + driver.hold(900, 2s) == []
+  expect driver.account.camera == 6010ms and driver.pins == Pins {}
+  expect driver.hold(-900, 100ms) is [:shot(_)]
+}
+
 type PulseHeight = i16 where it >= 160
 type LullMs = Int where 600 <= it <= 595_000
 

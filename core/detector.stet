@@ -10,7 +10,7 @@ pub type Direction = left_to_right | right_to_left | unknown
 
 // Why the driver believed that there was an animal.
 pub data Evidence {
-  hinted_at: Duration,  // When the first pulse crossed the hint threshold.
+  hinted_at: Duration,  // When the first pulse was taken as a hint.
   first: Reading,       // The first pulse's peak.
   second: Reading,      // The reading of the second pulse that confirmed it.
   thresholds: Thresholds,
@@ -56,11 +56,18 @@ const longest_restlessness = 10s
 // A pulse has ended once the signal has been calm after it and any rebound. Its pair may still
 // come.
 pub data Pulse {
+  alerted_at: Duration,  // Its own hint, or that of the first pulse whose place it has taken.
   hinted_at: Duration,
   peak: Reading,
   last_movement: Duration,
   has_ended: Bool = false,
+  has_rebounded: Bool = false,  // The signal has moved on the other side of zero since the peak.
+  rival: Rival? = none,
 }
+
+// A strong pulse on the other side from one that has ended, and so far too low to be its pair. It
+// may yet grow into that, or else it's the first pulse of something new.
+pub data Rival { hinted_at: Duration, peak: Reading }
 
 // Which sides of zero the signal has moved on. One pulse keeps to one side, and waving doesn't.
 pub type Sides = neither | above | below | both
@@ -80,7 +87,14 @@ pub fn restless_from(now: Duration) -> Detector {
 
 // A detector that has taken this reading as a hint.
 pub fn following_from(reading: Reading) -> Detector {
-  :following(Pulse { hinted_at: reading.at, peak: reading, last_movement: reading.at })
+  at = reading.at
+  :following(Pulse { alerted_at: at, hinted_at: at, peak: reading, last_movement: at })
+}
+
+// A pulse that takes another's place is followed for as long as any other. But it only has what's
+// left of that one's time with the camera, or a row of glints would hold it on.
+pub fn Pulse.may_hold_camera(self, now: Duration, settings: Settings) -> Bool {
+  now - @alerted_at <= longest_hint(settings)
 }
 
 pub fn Detector.observe(
@@ -106,11 +120,16 @@ pub fn Detector.observe(
     result is :animal(evidence) and evidence.first == pulse.peak and evidence.second == reading
   }
 
-  // A hint runs out, and nothing that the signal does can renew it.
+  // A hint runs out. Another only takes its place as a false alarm, and nothing that the signal
+  // does can renew its time with the camera.
   claim if self is :following(pulse) {
     reading.at - pulse.hinted_at <= settings.max_gap * 2
-      and pulse.hinted_at
-        == if old self is :following(before) { before.hinted_at } else { reading.at }
+      and if old self is :following(before) {
+        pulse.alerted_at == before.alerted_at
+          and (pulse.hinted_at == before.hinted_at or result is :false_alarm)
+      } else {
+        pulse.alerted_at == reading.at and pulse.hinted_at == reading.at
+      }
   }
 
   (next, finding) = match self {
@@ -118,12 +137,12 @@ pub fn Detector.observe(
     // Calm ends a wary trap's hint, so that separate spikes can't pair up.
     :following(pulse) if is_wary and pulse.after(reading, thresholds).has_ended =>
       (Detector.quiet, Finding.false_alarm)
-    :following(pulse) => follow(pulse, reading, thresholds, air, settings)
+    :following(pulse) => follow_either(pulse, reading, thresholds, air, settings)
     :restless(unrest) => wait_for_calm(unrest, reading, thresholds, settings)
   }
 
-  if next is :following(pulse) and reading.at - pulse.hinted_at > longest_hint(settings) {
-    self = give_up(pulse, reading.at)
+  if next is :following(pulse) and pulse.has_run_out(reading.at, settings) {
+    self = give_up(pulse, reading, thresholds)
     return :false_alarm
   }
 
@@ -135,18 +154,74 @@ pub fn Detector.observe(
 // for good. An animal's pulse takes no longer to rise than the gap that follows it.
 fn longest_hint(settings: Settings) -> Duration { settings.max_gap * 2 }
 
+// Without the camera, calm ends a hint as it does a wary trap's. Otherwise a glint could pair with
+// a fast animal, which would be gone by the time that the camera had started. But an animal that's
+// so slow as to leave calm between its own pulses is spared. Its first lasts at least as long.
+fn Pulse.has_run_out(self, now: Duration, settings: Settings) -> Bool {
+  is_slow = not @has_rebounded and @last_movement - @hinted_at >= calm_time
+  now - @hinted_at > longest_hint(settings)
+    or (@has_ended and not is_slow and not @may_hold_camera(now, settings))
+}
+
 fn listen(reading: Reading, thresholds: Thresholds) -> Detector {
   if reading.strength() < thresholds.hint { :quiet } else { following_from(reading) }
 }
 
-// If the calm has already come, waiting for another would hide an animal that's just arriving.
-fn give_up(pulse: Pulse, now: Duration) -> Detector {
-  if pulse.has_ended { :quiet } else { restless_from(now) }
+// The calm so far still counts, since waiting for another would hide an animal that's just
+// arriving.
+fn give_up(pulse: Pulse, reading: Reading, thresholds: Thresholds) -> Detector {
+  if pulse.has_ended { return :quiet }
+  :restless(Unrest {
+    since: reading.at,
+    last_movement: pulse.after(reading, thresholds).last_movement,
+  })
 }
 
 fn Pulse.after(self, reading: Reading, thresholds: Thresholds) -> Pulse {
-  if reading.strength() >= thresholds.hint { return Pulse { ..self, last_movement: reading.at } }
-  Pulse { ..self, has_ended: @has_ended or reading.at - @last_movement >= calm_time }
+  if @has_ended { return self }
+  if reading.strength() >= thresholds.hint {
+    has_rebounded = @has_rebounded or @peak.height_of(reading) < 0
+    return Pulse { ..self, last_movement: reading.at, has_rebounded }
+  }
+
+  Pulse { ..self, has_ended: reading.at - @last_movement >= calm_time }
+}
+
+fn Pulse.with_rival(self, reading: Reading) -> Pulse {
+  var rival = @rival else Rival { hinted_at: reading.at, peak: reading }
+  if reading.strength() > rival.peak.strength() { rival.peak = reading }
+  Pulse { ..self, rival }
+}
+
+// How far a reading is from zero. It's positive on the same side as this one.
+fn Reading.height_of(self, reading: Reading) -> Int {
+  if @signal > 0 { Int(reading.signal) } else { -Int(reading.signal) }
+}
+
+// Follows a pulse, until it has a rival that can no longer be its pair. That then takes its place.
+fn follow_either(
+  pulse: Pulse,
+  reading: Reading,
+  thresholds: Thresholds,
+  air: Temperature,
+  settings: Settings,
+) -> (Detector, Finding) {
+  outcome = follow(pulse, reading, thresholds, air, settings)
+  rival = pulse.rival else return outcome
+  may_still_pair = rival.peak.height_of(reading) > thresholds.hint / 2
+    and reading.at - pulse.peak.at <= settings.max_gap
+    and not pulse.has_run_out(reading.at, settings)
+  if may_still_pair or outcome.1 is :animal(_) { return outcome }
+
+  successor = Pulse {
+    alerted_at: pulse.alerted_at,
+    hinted_at: rival.hinted_at,
+    peak: rival.peak,
+    last_movement: reading.at,
+  }
+
+  (next, finding) = follow(successor, reading, thresholds, air, settings)
+  (next, if finding is :animal(_) { finding } else { :false_alarm })
 }
 
 fn follow(
@@ -158,14 +233,20 @@ fn follow(
 ) -> (Detector, Finding) {
   gap = reading.at - pulse.peak.at
   peak = pulse.peak.strength()
-  if gap > settings.max_gap { return (give_up(pulse, reading.at), :false_alarm) }
+  if gap > settings.max_gap { return (give_up(pulse, reading, thresholds), :false_alarm) }
 
-  // The height is positive on the first pulse's side of zero.
-  height = if pulse.peak.signal > 0 { Int(reading.signal) } else { -Int(reading.signal) }
+  height = pulse.peak.height_of(reading)
 
   // A strong pulse on the same side as one that has ended takes its place, even if it's lower.
   if height > peak or (pulse.has_ended and height >= thresholds.confirm) {
-    next = Pulse { hinted_at: pulse.hinted_at, peak: reading, last_movement: reading.at }
+    hinted_at = if pulse.has_ended { reading.at } else { pulse.hinted_at }
+    next = Pulse {
+      alerted_at: pulse.alerted_at,
+      hinted_at,
+      peak: reading,
+      last_movement: reading.at,
+    }
+
     return (:following(next), if pulse.has_ended { :false_alarm } else { :nothing })
   }
 
@@ -177,10 +258,16 @@ fn follow(
     return if has_fallen { (:quiet, :background(peak)) } else { (still_following, :nothing) }
   }
 
+  if -height < thresholds.confirm { return (still_following, :nothing) }
+
   // The two elements see the same body, so their pulses are alike. A flash of sunlight makes one
-  // pulse and a small rebound.
-  if -height < max(thresholds.confirm, peak / 3) { return (still_following, :nothing) }
-  if gap < settings.min_gap { return (give_up(pulse, reading.at), :false_alarm) }
+  // pulse and a small rebound, with no calm between them.
+  if -height < peak / 3 {
+    if not pulse.has_ended { return (still_following, :nothing) }
+    return (:following(pulse.with_rival(reading)), :nothing)
+  }
+
+  if gap < settings.min_gap { return (give_up(pulse, reading, thresholds), :false_alarm) }
 
   evidence = Evidence {
     hinted_at: pulse.hinted_at,

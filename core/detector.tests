@@ -66,7 +66,7 @@ test "a lone pulse gives way to a lower one only after half a second of calm" {
 
   [:false_alarm, :animal(later)] =
     findings([900, 0, 0, 0, 0, 0, 400, -400]) else panic("there was no animal after a false alarm")
-  expect later.first.signal == 400 and later.hinted_at == 0s
+  expect later.first.signal == 400 and later.hinted_at == 600ms
 }
 
 test "half a second of calm between the pulses leaves the direction unknown" {
@@ -77,6 +77,27 @@ test "half a second of calm between the pulses leaves the direction unknown" {
   // This calm came before the pair.
   expect findings([900, 0, 0, 0, 0, 0, 400, -400])
     is [:false_alarm, :animal(Evidence { direction: :left_to_right, .. })]
+}
+
+test "a pulse on the other side of one that has ended is its pair, or else takes its place" {
+  spike = [i16(3000), 0, 0, 0, 0, 0]
+  [:animal(pair)] = findings(spike + [-400, -1000]) else panic("there was no pair")
+  expect pair.first.signal == 3000 and pair.direction == :unknown
+
+  [:false_alarm, :animal(later)] = findings(spike + [-400, -999, -400, 0, 400])
+    else panic("there was no animal after a false alarm")
+  expect later.hinted_at == 600ms and later.first == Reading { at: 700ms, signal: -999 }
+  expect later.direction == :right_to_left
+
+  // Its own pair may come at the very next reading, or after the spike's wait is over.
+  expect findings(spike + [-400, 400]) is [:animal(Evidence { direction: :right_to_left, .. })]
+  expect findings(spike + List.filled(27, -400) + [400])
+    is [:false_alarm, :animal(Evidence { direction: :right_to_left, .. })]
+}
+
+test "the calm before a hint is given up on counts toward the half second" {
+  (calm, found) = each((4, 0), (5, 1))
+  expect animals(List.filled(29, 900) + List.filled(calm, 0) + [300, -300]) == found
 }
 
 test "a weak pulse doesn't take the place of one that's waiting for its pair" {

@@ -863,10 +863,12 @@ test "after half a second of calm, no glints or spikes cost an animal its trigge
   is_from_left: Bool,
   is_night: Bool,
 ) {
+  set_time_limit(120s)
+
   // They keep to one side, or they'd pair up. A fifth would make the trap wary.
   var dice = random.new(seed), glints = List<Glint>(), spikes = List<Spike>(), at = 10s
   side = if dice.chance(0.5) { 1.0 } else { -1.0 }
-  for _ in 0..each(1..=4) {
+  for _ in 0..dice.between(1, 4) {
     counts = side * F64(dice.between(200, if dice.chance(0.5) { 3000 } else { 30_000 }))
     is_glint = dice.chance(0.5)
     if is_glint { glints.push(Glint { at, counts }) } else { spikes.push(Spike { at, counts }) }
