@@ -903,3 +903,29 @@ test "no row of glints or spikes has the camera on for more than five hints" (
   trial.run_until(140s)
   expect trial.triggers == [] and trial.board.meter.camera < 3.3s * 5
 }
+
+// The filter moves a little after 30 s in both, and the sensor is ignored until about 31.5 s.
+const dusk = [Weather { ..mild, at: 25s, lux: 100.0 }, Weather { ..mild_night, at: 26s }]
+const dawn = [Weather { ..mild_night, at: 15s }, Weather { ..mild, at: 16s, lux: 100.0 }]
+
+test "a herd that arrives as the filter moves is photographed, and so is the fox behind it" {
+  var trial = Trial(Scene(each(dusk, dawn), six_deer(31s) + [fox(100s)]))
+  trial.run_until(110s)
+  expect trial.subjects().last_items(6) == names(6)[1..] + ["fox"]
+  expect not trial.directions().has(:right_to_left) and trial.directions().last() == :left_to_right
+}
+
+test "a badger that arrives as the filter moves doesn't deafen the trap" {
+  badger = Visit { at: 31.2s, name: "badger", crossing: 4s, size: 45.0 }
+  var trial = Trial(Scene(each(dusk, dawn), [badger, fox(100s)]))
+  trial.run_until(110s)
+  expect trial.subjects().last() == "fox" and trial.directions().last() == :left_to_right
+}
+
+test "with no animal, the filter's move makes no trigger" {
+  var trial = Trial(Scene(each(dusk, dawn)))
+  trial.run_until(30s)
+  before = trial.board.meter.motor
+  trial.run_until(110s)
+  expect trial.board.meter.motor > before and trial.triggers == []
+}
