@@ -612,3 +612,13 @@ test "a wary trap's follower doesn't start the camera until it's confirmed" {
   expect driver.hold(900, 500ms) == [] and driver.account.camera == before
   expect driver.hold(-900, 100ms) is [:shot(Shot { place: 2, .. })]
 }
+
+test "waving that's going on as the motor stops is learned, and makes no picture" {
+  // At the start, that's so however violent it is.
+  (is_start, height) = each((true, 1300), (false, 600))
+  Board.climate.lux = 500
+  var driver = if is_start { Driver() } else { settled() }
+  Board.climate.lux = 0
+  while driver.pins.motor is :off { _ = driver.step() }
+  expect driver.wave(i16(height), 300ms) == [] and driver.thresholds().confirm > height
+}

@@ -929,3 +929,33 @@ test "with no animal, the filter's move makes no trigger" {
   trial.run_until(110s)
   expect trial.board.meter.motor > before and trial.triggers == []
 }
+
+test "whenever a herd meets the filter's move, each deer behind the first gets a picture" (
+  delay: Percent,
+  slowness: Percent,
+  is_from_left: Bool,
+  is_dusk: Bool,
+) {
+  herd = six_deer(between(29.5s, 32.5s, delay), is_from_left, between(2s, 4s, slowness))
+  var trial = Trial(Scene(if is_dusk { dusk } else { dawn }, herd))
+  trial.run_until(60s)
+  expect trial.subjects() == names(6) or trial.subjects() == names(6)[1..]
+  expect not trial.directions().has(heading(not is_from_left))
+  expect trial.driver.thresholds() == resting
+}
+
+test "a lone animal that meets the filter's move never raises the thresholds" (
+  delay: Percent,
+  slowness: Percent,
+  size: Percent,
+  is_from_left: Bool,
+  is_dusk: Bool,
+) {
+  at = between(29.5s, 32.5s, delay)
+  visit = Visit { at, crossing: between(300ms, 9s, slowness), size: body_size(size), is_from_left }
+  var trial = Trial(Scene(if is_dusk { dusk } else { dawn }, [visit]))
+  trial.run_until(45s)
+  expect trial.driver.thresholds() == resting and trial.triggers.size <= 1
+  expect not trial.subjects().has("nothing")
+    and not trial.directions().has(heading(not is_from_left))
+}
