@@ -40,7 +40,8 @@ Following a herd weakens none of these. With `saves_summaries` off, no summary i
 - The comparator is **chattering** after 20 sleeps in a row that were on it, lasted under 50 ms and gave no hint. The driver does without it for a minute, reading the sensor every 50 ms when it's quiet, and then tries it again by the same rule. That's over at the first sleep on it that lasts 50 ms or more.
 - The 10 ms sleeps with work in hand do without the comparator, so a hint can be 10 ms later then.
 - The sensor is **off zero** once every reading for a minute has been on the same side of zero, and at least the lower bound from it. That's over at the first reading that isn't. It's only reported.
-- After a strong pulse or the trap's own noise, the signal has to be calm for half a second before another animal counts, unless that's an expected follower. If it never calms, the trap listens again after ten seconds, so grass that beats the owner's upper bound does get photographed.
+- After a strong pulse or the trap's own noise, the signal has to be calm for half a second before another animal counts, unless that's an expected follower or a large pulse after the motor. If it never calms, the trap listens again after ten seconds, so grass that beats the owner's upper bound does get photographed.
+- After the filter has moved at dusk or dawn, and until the trap is quiet again, a reading on either side is a hint at once if it's large enough to make an animal large, unless a follower is expected. It counts as close behind an `unknown` animal. Any other movement then gets four times `max_gap` before it's background, if it crosses zero just once. None of that holds for the move at the start.
 - Unless the trap is wary, a lone pulse waits `max_gap` for its pair. After half a second of calm, a strong pulse on the same side takes its place as a new hint, and it counts as a false alarm. So does one on the other side, once that has fallen or the wait is over, unless it has grown into the pair.
 - A hint that takes another's place only has the rest of that one's twice `max_gap` with the camera. After that the camera waits for a confirmation, and half a second of calm ends the hint, unless its pulse lasted that long too and had no rebound.
 - The second pulse has to be at least a third of the first, which rules out a glint of sun and its rebound.

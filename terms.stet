@@ -26,6 +26,18 @@ spec fn Driver.is_follower(self, status: Status, now: Duration) -> Bool {
     and Int(status.signal).abs() >= large_level(leader, @settings)
 }
 
+// Whether a reading is a large pulse that may be of an animal that the motor hid.
+spec fn Driver.is_out_of_hiding(
+  self,
+  status: Status,
+  thresholds: Thresholds,
+  now: Duration,
+) -> Bool {
+  @detector.is_after_motor()
+    and not (@herd.leader is some(leader) and now - leader.second.at <= 5s)
+    and Int(status.signal).abs() >= thresholds.confirm * @settings.large_factor
+}
+
 // When the signal had first been calm for two seconds since the last animal, as of a wake at `now`.
 spec fn Driver.parted_at(self, now: Duration) -> Duration? {
   if @trail.parted_at is not none { return @trail.parted_at }

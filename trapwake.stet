@@ -12,7 +12,7 @@ import ./core/detector { Detector, completes_pair, is_confirmation }
 import ./core/encounters { Encounters, adds_up }
 import ./core/energy
 import ./core/filter { Filter }
-import ./core/herd { Herd }
+import ./core/herd { Herd, is_large }
 import ./core/outbox
 import ./core/settings
 import ./core/trail { Trail }
@@ -397,11 +397,13 @@ pub fn Driver.step(edit self) -> Report uses board.Board {
     }
 
   // Once the sensor has settled and no animal is waiting, it's quiet again after half a second of
-  // calm, or at the first dip after ten seconds. Until then it takes no hint but a follower, and it
-  // takes that at once.
+  // calm, or at the first dip after ten seconds. Until then it takes no hint but a follower or a
+  // large pulse after the motor, and it takes those at once.
   claim last Board.read returned status
     and if old @detector is :restless(unrest) and old @camera.waiting is none and @is_settled() {
-      if (old self).is_follower(status, @now()) and @now() > unrest.since {
+      is_awaited = (old self).is_follower(status, @now())
+        or (old self).is_out_of_hiding(status, @thresholds_with(old @background), @now())
+      if is_awaited and @now() > unrest.since {
         @detector is :following(pulse) and pulse.hinted_at == @now()
       } else if is_hint(status, @thresholds_with(old @background)) {
         @detector is :restless(next) and next.since == unrest.since and next.last_movement == @now()
@@ -761,6 +763,10 @@ pub fn Driver.step(edit self) -> Report uses board.Board {
       and @trail.ahead == evidence.direction
       and @trail.parted_at is none
       and @trail.calm_since is none
+  } else if (old @detector).is_after_motor()
+      and @detector is :following(_)
+      and not (old @herd).expects_follower(@now()) {
+    @trail.ahead is :unknown and @trail.parted_at is none
   } else {
     @trail.ahead == old @trail.ahead and @trail.parted_at == (old self).parted_at(@now())
   }
@@ -776,9 +782,9 @@ pub fn Driver.step(edit self) -> Report uses board.Board {
 
   // Herds. A follower is expected after exactly the large animals that are below the herd limit.
   claim if @newcomer(result, old @camera) is some(Sighting { evidence, place, .. }) {
-    is_large = Int(evidence.first.signal).abs() >= large_level(evidence, @settings)
+    is_leader = Int(evidence.first.signal).abs() >= large_level(evidence, @settings)
     has_room = place < @settings.herd_limit and @herd.length < @settings.herd_limit
-    @herd.leader == if is_large and has_room { evidence } else { none }
+    @herd.leader == if is_leader and has_room { evidence } else { none }
   } else {
     // The motor can start at the very wake that made the detector quiet.
     has_motor_started = old @pins.motor is :off and @pins.motor is not :off
@@ -856,7 +862,9 @@ pub fn Driver.step(edit self) -> Report uses board.Board {
     proof_only(if @pins.is_camera_on and report.is_silent(@settings) { @silent_since } else { now })
   if is_disturbing(@filter, @camera) {
     @disturbed_at = now
-    @detector = detector.restless_from(now)
+
+    // At the start the background isn't known yet, so any wind would pass for a herd.
+    @detector = detector.restless_from(now, @filter.is_moving_for_dusk_or_dawn())
   }
 
   // The pins go first, so that the charger has stopped before a write starts.
@@ -929,7 +937,7 @@ fn Driver.listen(edit self, signal: i16) {
   // The trap's own noise is neither an animal nor background. And the camera takes one animal at a
   // time.
   if reading.at - @disturbed_at <= @settings.settle or @camera.waiting is not none {
-    @detector = detector.restless_from(reading.at)
+    @detector = detector.restless_from(reading.at, @detector.is_after_motor())
     return
   }
 
@@ -940,6 +948,19 @@ fn Driver.listen(edit self, signal: i16) {
       and reading.at > unrest.since {
     @detector = detector.following_from(reading)
     @herd.stop_expecting()
+    return
+  }
+
+  // Nor does a large pulse after the motor, which may have hidden the head of a herd. There's no
+  // telling whether it's an animal's first pulse or its second.
+  if @detector is :restless(unrest)
+      and unrest.is_after_motor
+      and reading.at > unrest.since
+      and not @herd.expects_follower(reading.at)
+      and is_large(reading, thresholds, @settings) {
+    @detector = detector.following_from(reading)
+    @herd.stop_expecting()
+    @trail.add_unseen()
     return
   }
 

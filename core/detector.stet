@@ -71,7 +71,17 @@ pub data Rival { hinted_at: Duration, peak: Reading }
 
 // Which sides of zero the signal has moved on. One pulse keeps to one side, and waving doesn't.
 pub type Sides = neither | above | below | both
-pub data Unrest { since: Duration, last_movement: Duration, sides: Sides = :neither }
+
+pub data Unrest {
+  since: Duration,
+  last_movement: Duration,
+  sides: Sides = :neither,
+
+  // An animal may have arrived while the motor hid it, with both of its pulses still to pass. So
+  // `sides` starts again when the signal first crosses zero.
+  is_after_motor: Bool = false,
+  has_crossed: Bool = false,
+}
 
 pub type Detector = quiet | following(Pulse) | restless(Unrest)
 
@@ -81,9 +91,11 @@ pub type Finding = nothing | background(Strength) | false_alarm | animal(Evidenc
 pub fn Reading.strength(self) -> Strength { Int(@signal).abs() }
 
 // A detector that has forgotten everything, and waits for the signal to be calm.
-pub fn restless_from(now: Duration) -> Detector {
-  :restless(Unrest { since: now, last_movement: now })
+pub fn restless_from(now: Duration, is_after_motor: Bool = false) -> Detector {
+  :restless(Unrest { since: now, last_movement: now, is_after_motor })
 }
+
+pub fn Detector.is_after_motor(self) -> Bool { self is :restless(unrest) and unrest.is_after_motor }
 
 // A detector that has taken this reading as a hint.
 pub fn following_from(reading: Reading) -> Detector {
@@ -299,18 +311,25 @@ fn wait_for_calm(
     return (if is_over { :quiet } else { :restless(unrest) }, :nothing)
   }
 
-  sides = unrest.sides.including(reading)
-  is_background = lasted > patience(sides, settings)
-  finding: Finding = if is_background { :background(reading.strength()) } else { :nothing }
-  (:restless(Unrest { ..unrest, last_movement: reading.at, sides }), finding)
+  next = unrest.after(reading)
+  is_background = lasted > patience(next, settings)
+  (:restless(next), if is_background { :background(reading.strength()) } else { :nothing })
+}
+
+fn Unrest.after(self, movement: Reading) -> Unrest {
+  next = Unrest { ..self, last_movement: movement.at, sides: @sides.including(movement) }
+  if next.sides is not :both or not @is_after_motor or @has_crossed { return next }
+  Unrest { ..next, sides: Sides.neither.including(movement), has_crossed: true }
 }
 
 // How long movement has to go on to be background. Waving has to be learned well before the
 // detector starts again. Movement on one side may be the rest of an animal's second pulse, which
-// takes up to a gap to rise and another to fall.
-fn patience(sides: Sides, settings: Settings) -> Duration {
-  if sides is :both {
+// takes up to a gap to rise and another to fall. A whole animal takes twice that.
+fn patience(unrest: Unrest, settings: Settings) -> Duration {
+  if unrest.sides is :both {
     min(settings.max_gap, longest_restlessness / 2)
+  } else if unrest.has_crossed {
+    settings.max_gap * 4
   } else {
     settings.max_gap * 2
   }

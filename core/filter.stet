@@ -9,6 +9,7 @@ pub type Filter {
   is_dark: Bool = false,
   was_bright: Bool = false,       // Whether the last light reading was above `dawn_lux`.
   position: Position = :unknown,  // Where it is, or is on its way to.
+  is_first_move: Bool = true,
   pub readonly motor: Motor = :off,
 
   // The end of the wake that started the motor. It's none until that wake is over.
@@ -19,6 +20,9 @@ pub type Filter {
 pub fn Filter.new() -> Filter { Filter {} }
 
 pub fn Filter.is_set_for_night(self) -> Bool { @position is :night }
+
+// The motor also runs once at the start, to put the filter in a known position.
+pub fn Filter.is_moving_for_dusk_or_dawn(self) -> Bool { @motor is not :off and not @is_first_move }
 
 pub fn Filter.see_light(edit self, lux: u32, settings: Settings) {
   // One bright reading may be headlights.
@@ -35,6 +39,7 @@ pub fn Filter.advance(edit self, now: Duration, may_start: Bool, settings: Setti
       @started_at = none
     }
   } else if may_start and @position != wanted {
+    @is_first_move = @position is :unknown
     @position = wanted
     @motor = if @is_dark { :to_night } else { :to_day }
   }

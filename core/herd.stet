@@ -3,6 +3,7 @@
 import ./camera { Sighting }
 import ./detector { Evidence, Reading, calm_time }
 import ./settings { Level, Settings }
+import ./tuner { Thresholds }
 
 const longest_wait = 5s
 
@@ -31,7 +32,8 @@ pub fn Herd.add(edit self, sighting: Sighting, settings: Settings) {
   evidence = sighting.evidence
   @length += 1
   has_room = max(sighting.place, @length) < settings.herd_limit
-  @leader = if has_room and is_large(evidence.first, evidence, settings) { evidence } else { none }
+  is_leader = has_room and is_large(evidence.first, evidence.thresholds, settings)
+  @leader = if is_leader { evidence } else { none }
 }
 
 pub fn Herd.stop_expecting(edit self) { @leader = none }
@@ -44,10 +46,10 @@ pub fn Herd.is_follower(self, reading: Reading, settings: Settings) -> Bool {
   @expects_follower(reading.at)
     and @leader is some(leader)
     and (reading.signal > 0) == (leader.first.signal > 0)
-    and is_large(reading, leader, settings)
+    and is_large(reading, leader.thresholds, settings)
 }
 
 // This divides, since the owner's factor could make a product overflow.
-fn is_large(reading: Reading, evidence: Evidence, settings: Settings) -> Bool {
-  reading.strength() / evidence.thresholds.confirm >= settings.large_factor
+pub fn is_large(reading: Reading, thresholds: Thresholds, settings: Settings) -> Bool {
+  reading.strength() / thresholds.confirm >= settings.large_factor
 }

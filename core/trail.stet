@@ -29,6 +29,12 @@ pub fn Trail.observe(edit self, reading: Reading, hint: Level) {
   @calm_since = if reading.strength() >= hint { none } else { @calm_since else reading.at }
 }
 
+// Takes it that there's an animal ahead that wasn't seen.
+pub fn Trail.add_unseen(edit self) {
+  @ahead = :unknown
+  @parted_at = none
+}
+
 // Takes in a confirmed animal, and returns its evidence with the direction that's to be reported.
 pub fn Trail.add(edit self, evidence: Evidence) -> Evidence {
   // Only the direction changes, and it's never a guess.

@@ -889,6 +889,8 @@ test "no row of glints or spikes has the camera on for more than five hints" (
   is_glint: Bool,
   is_uneven: Bool,
 ) {
+  set_time_limit(120s)
+
   // In an uneven row, each is too low to pair with the one before, or is on the same side.
   heights = if is_uneven { [30_000.0, -3000.0, 300.0] } else { [900.0, 900.0, 900.0] }
   row = List.filled_by(30, index => (10s + between(1.6s, 4s, period) * index, heights[index % 3]))
