@@ -961,3 +961,14 @@ test "a lone animal that meets the filter's move never raises the thresholds" (
   expect not trial.subjects().has("nothing")
     and not trial.directions().has(heading(not is_from_left))
 }
+
+// These make the trap wary from 63 s.
+const five_glints = [20s, 30s, 40s, 50s, 60s].map(at => Glint { at })
+
+test "a wary trap misses a fast fox that comes just after a glint, as it does without it" {
+  glints = each(five_glints + [Glint { at: 100s }], five_glints)
+  var trial = Trial(Scene([mild], [fox(101.1s, 300ms)], glints))
+  trial.run_until(110s)
+  expect trial.misses() == [:camera_not_ready] and trial.triggers.size == 1
+  expect trial.board.photos == []
+}
