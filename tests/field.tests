@@ -972,3 +972,27 @@ test "a wary trap misses a fast fox that comes just after a glint, as it does wi
   expect trial.misses() == [:camera_not_ready] and trial.triggers.size == 1
   expect trial.board.photos == []
 }
+
+test "a glint on an animal's side lends it no time in the frame, however soon it comes" (
+  delay: Percent,
+  slowness: Percent,
+  size: Percent,
+  brightness: Percent,
+  is_night: Bool,
+) {
+  // The camera is late either because the trap is wary or because it's slow to start.
+  (earlier, camera_start) = each((five_glints, 600ms), (List<Glint>(), 2.5s))
+  glint = Glint { at: 70s, counts: 200.0 + 48.0 * F64(brightness) }
+  visit = Visit {
+    at: between(71s, 71.6s, delay),
+    crossing: between(300ms, 1s, slowness),
+    size: body_size(size),
+  }
+
+  scene = Scene([if is_night { mild_night } else { mild }], [visit], earlier + [glint])
+  var trial = Trial(scene, hardware: Hardware { camera_start })
+  trial.run_until(76s)
+  [:shot(Shot { evidence, .. }) | :miss(Miss { evidence, .. })] =
+    trial.triggers else panic("there wasn't one trigger")
+  expect evidence.first.at >= visit.at and not trial.subjects().has("nothing")
+}
