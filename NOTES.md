@@ -43,6 +43,7 @@ Following a herd weakens none of these. With `saves_summaries` off, no summary i
 - After a strong pulse or the trap's own noise, the signal has to be calm for half a second before another animal counts, unless that's an expected follower or a large pulse after the motor. If it never calms, the trap listens again after ten seconds, so grass that beats the owner's upper bound does get photographed.
 - After the filter has moved at dusk or dawn, and until the trap is quiet again, a reading on either side is a hint at once if it's large enough to make an animal large, unless a follower is expected. It counts as close behind an `unknown` animal. Any other movement then gets four times `max_gap` before it's background, if it crosses zero just once. None of that holds for the move at the start.
 - Unless the trap is wary, a lone pulse waits `max_gap` for its pair. After half a second of calm, a strong pulse on the same side takes its place as a new hint, and it counts as a false alarm. So does one on the other side, once that has fallen or the wait is over, unless it has grown into the pair.
+- After a pulse's rebound, a strong pulse on its own side takes the place of its peak with no calm needed, wary or not. That's the same hint, and no false alarm.
 - A hint that takes another's place only has the rest of that one's twice `max_gap` with the camera. After that the camera waits for a confirmation, and half a second of calm ends the hint, unless its pulse lasted that long too and had no rebound.
 - The second pulse has to be at least a third of the first, which rules out a glint of sun and its rebound.
 - In air that's hotter than the coat, the pulses come in the other order, and the direction allows for that. Within two degrees of the coat, the direction is `unknown`. So it is if there was half a second of calm between the pulses.

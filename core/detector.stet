@@ -249,8 +249,10 @@ fn follow(
 
   height = pulse.peak.height_of(reading)
 
-  // A strong pulse on the same side as one that has ended takes its place, even if it's lower.
-  if height > peak or (pulse.has_ended and height >= thresholds.confirm) {
+  // A strong pulse on the same side as one that's over takes its place, even if it's lower. A gap
+  // from the earlier peak would make a running animal seem slow, and still in the frame.
+  is_over = pulse.has_ended or pulse.has_rebounded
+  if height > peak or (is_over and height >= thresholds.confirm) {
     hinted_at = if pulse.has_ended { reading.at } else { pulse.hinted_at }
     next = Pulse {
       alerted_at: pulse.alerted_at,

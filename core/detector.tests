@@ -60,7 +60,13 @@ test "a lone pulse, with or without a rebound, is neither an animal nor backgrou
   expect animals([900, 0, -300, 0]) == 1
 }
 
-test "a lone pulse gives way to a lower one only after half a second of calm" {
+test "a pulse that has rebounded gives way to a lower one at once" {
+  (rebound, peak) = each((-100, 400), (-99, 900))
+  [:animal(evidence)] = findings([900, i16(rebound), 400, -400]) else panic("there was no animal")
+  expect evidence.first.signal == peak
+}
+
+test "any other lone pulse gives way to a lower one only after half a second of calm" {
   [:animal(hump)] = findings([900, 0, 0, 0, 0, 400, -400]) else panic("there was no animal")
   expect hump.first.signal == 900
 
