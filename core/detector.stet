@@ -109,7 +109,8 @@ pub fn Pulse.may_hold_camera(self, now: Duration, settings: Settings) -> Bool {
   now - @alerted_at <= longest_hint(settings)
 }
 
-pub fn Detector.observe(
+// Left as a call, this adds a tenth to the time of the driver's step.
+pub inline fn Detector.observe(
   edit self,
   reading: Reading,
   thresholds: Thresholds,
