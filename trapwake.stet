@@ -207,7 +207,7 @@ pub fn Driver.new(settings: Settings = Settings {}) -> Driver {
   claim every trouble: Trouble { not result.has(trouble) }
   claim result.open_encounter() is none and result.encounters.ended() == 0
   claim result.encounters.triggers == [] and result.encounters.pictures == []
-  claim result.camera.outbox is :empty
+  claim result.camera.outbox is :empty and not result.detector.is_after_motor()
 
   Driver { settings }
 }
@@ -413,6 +413,11 @@ pub fn Driver.step(edit self) -> Report uses board.Board {
         @detector == old @detector
       }
     }
+
+  // Only the motor begins the wait for such a pulse.
+  claim if @detector.is_after_motor() {
+    (old @detector).is_after_motor() or @pins.motor is not :off
+  }
 
   // Unless it has just hung, the camera is on for any animal or picture, and for any hint that's
   // trusted. The flash charges whenever it's needed and the card allows.
