@@ -3,8 +3,6 @@
 ## Open questions
 SPEC.md names no hardware. The driver assumes one signed reading (the left element minus the right), a comparator that can wake the processor, and a card that shares the camera's power. Its default times and levels suit the simulated board, and need measuring on a real one.
 
-1. **May a summary switch the camera on while the trap is wary?** It doesn't. A summary is to be written as soon as it can be, but rule 7 forbids that, and I kept the rule. So if the camera is off, the summary is held, with no fate and no timeout, until the next animal starts the camera or the wariness ends. Where a wire stays loose, the last summary may therefore not be on the card when you collect it. The alternative is an exception to rule 7, which would cost about a second of the camera for each encounter.
-
 ## Rules that always hold
 1. No picture is taken until a pair of pulses has confirmed an animal, and the camera is ready.
 2. The trap's own flash or filter motor never causes a picture.
@@ -26,7 +24,7 @@ Following a herd weakens none of these. With `saves_summaries` off, no summary i
 - An encounter ends at the first wake that's more than `encounter_gap` (a minute, and it may be zero) after its last confirmation, and that begins with no animal waiting and no picture in hand. A confirmation at that very wake begins the next. An open encounter keeps nothing switched on, and costs no wake.
 - In the open encounter's summary, an animal that's still waiting for the camera gives the time of the last confirmation, but isn't counted until it's shot or missed.
 - A summary's write begins at the first wake that finds the camera on and ready and the card not busy, and that leaves no animal waiting and no picture in hand. A hint doesn't put it off. An animal that's confirmed during the write waits for it.
-- A summary switches the camera on, unless the trap is wary (question 1), and keeps it on until its fate, even if the trap is wary. It never starts the charger or makes the camera linger.
+- A summary switches the camera on, unless the trap is wary, and keeps it on until its fate, even if the trap is wary. One that finds a wary trap's camera off is held, with no fate and no timeout, until an animal starts the camera or the wariness ends. It never starts the charger or makes the camera linger.
 - `picture_timeout` limits a summary's write, and separately its wait for the camera and the card. That wait starts again at each wake that finds the camera off, a picture in hand, or both of them ready. If it runs out, the fate is `card_stuck` if the card is busy, and otherwise `camera_stuck`. Either timeout cuts the power, even if an animal is waiting, and the summary isn't tried again.
 - The trap holds one summary at a time. If an encounter ends at a wake that leaves an earlier summary without a fate, the new one is `skipped` at that wake, so its fate comes before the earlier one's.
 - An animal is **large** if its first pulse's peak is at least `large_factor` (a whole number, four by default) times the confirm threshold in its evidence.

@@ -53,6 +53,10 @@ Animals that are confirmed within a minute of the last (`encounter_gap`) are one
 
 A herd in file leaves no calm between its animals, and so looks like waving grass. After a large animal, whose first pulse is four times the confirm threshold (`large_factor`), the trap therefore expects a follower for up to five seconds. A pulse on the same side that reaches that level is a hint at once, and nothing is learned as background. That stops at the twentieth animal of an encounter (`herd_limit`), or the twentieth with no calm between them, however short you make the gap. A limit of 1 turns it off. [NOTES.md](NOTES.md) has the exact rules.
 
+The signal can't always say where one animal ends and the next begins. So an animal that's **close behind** another, with no two seconds of calm between them, keeps its direction only if that's the one that was reported for the animal ahead. Otherwise it's `unknown`, and so is everything close behind it.
+
+The sensor is ignored for about a second as the filter moves at dusk and dawn. A large pulse just after that is a hint at once, so a herd that arrives then is photographed, with `unknown` directions.
+
 ## Summaries on the card
 Each summary is also written to the card, as soon as the camera and the card are ready and no animal or picture needs them. That takes about a second of the camera on the simulated board, with no lingering and no flash charging. The step that learns its fate has a `receipt`, with the summary and one of these. A summary is never tried again.
 
@@ -80,7 +84,11 @@ A step reports each of these once when it begins and once when it ends, and `dri
 - A wary trap doesn't switch the camera on for a summary. It holds it until the next animal or the end of the wariness, so the card may lack the last one. A reset loses it, with no fate.
 - A summary's write holds up the shutter and the charger, so a fast animal that comes just then can be a miss. That's likelier with a short `encounter_gap`.
 - A sensor that dies at zero can't be told from a still night.
-- A faint or very slow animal just after a glint may be lost, with no miss. So may any animal whose pulses meet a spike. A wire that spikes every 3.3 s costs about half of the foxes.
+- An animal that comes with less than half a second of calm after a glint or a spike may be lost, get an empty picture or get the wrong direction, along with a herd behind it. So may any animal whose pulses meet a spike. A wire that spikes every 3.3 s costs about half of the foxes.
+- A herd just behind a dim glint may be undercounted.
+- A file that meets an animal going the other way may be given that animal's direction.
+- A wary trap loses an animal that's so faint and slow that there's half a second of calm between its pulses, with no miss.
+- An animal that passes as the filter moves may be lost, with no miss. A file of small animals that arrives then is lost and learned as grass, and so is any herd that's passing as the driver starts.
 - Small animals close together are undercounted. Ten in file that aren't large get one picture, and a fawn between two deer gets none. Nor does a deer that goes against the file. None of those makes a miss.
 - A herd past the limit is still learned as grass. Of 25 deer in file, the last five make no trigger, and a fox five minutes later gets none. A lower upper bound trades that for more pictures of grass.
 - A violent squall may cost up to the herd limit in pictures before it's learned.
@@ -112,8 +120,8 @@ These are proved of `Driver.step`, for any settings and whatever the board answe
 5. **No animal is dropped once it's confirmed.**
    - It's shot at the first wake that finds the camera ready and free of any picture or summary's write, and the flash charged if the filter is set for the night. If it has left the frame by then, it's reported as a miss, with the true reason, and is never shot.
    - A quiet driver takes every hint. While it's following one, it never passes over a second pulse that matches the first one's peak.
-   - While it's waiting for calm, it takes no hint but an expected follower's. Once the sensor has settled and no animal is waiting, half a second of calm makes it quiet again. So does any reading under the hint threshold after ten seconds without calm.
-   - The camera is on for every waiting animal, and for every hint unless the trap is wary, except at the one wake that resets it after a hang. At night the flash charges too, whenever no picture is in hand, no summary is being written and the card allows.
+   - While it's waiting for calm, it takes no hint but an expected follower's, or a large pulse after the filter's motor has run. Once the sensor has settled and no animal is waiting, half a second of calm makes it quiet again. So does any reading under the hint threshold after ten seconds without calm.
+   - The camera is on for every waiting animal, and for every hint unless the trap is wary, except at the one wake that resets it after a hang. Hints that take each other's place share twice `max_gap` of that. At night the flash charges too, whenever no picture is in hand, no summary is being written and the card allows.
    - Each picture is written at most once, as soon as the camera has it and the card is free. Its fate is reported once, and is what the board said or the part that timed out.
 6. **Nothing stays on.**
    - One hint lasts for at most twice `max_gap`. The camera is never on for more than 17 s, plus the longest step so far, without a report of an animal, a picture or a summary for the card. That's with the default settings, and `longest_silence` in [terms.stet](terms.stet) has the formula. The charger is on only while the camera is.
@@ -130,6 +138,7 @@ These are proved of `Driver.step`, for any settings and whatever the board answe
     - A held summary's write begins at exactly the first wake that allows it. The camera has to be on and ready, and the card not busy. That wake mustn't cut the power, or leave an animal waiting or a picture in hand.
     - The camera is on while a summary is held, except at a wake that resets it after a hang, or if it's off and the trap is wary. A summary never starts the charger or makes the camera linger.
 11. **Their fates.** Each summary is held until its fate is reported, once, and is `skipped` exactly when an earlier one is still held. Any other fate is what the card said after that summary's write began, or names the part that timed out and had its power cut. Time with the camera off or a picture in hand never counts toward the timeout. With `saves_summaries` off, none is written or has a fate.
+12. **Directions.** An animal is `unknown`, or has the direction that was reported for the last confirmed one, unless the readings showed two seconds of calm between that confirmation and the hint in its evidence. That it keeps a true direction where it may is only tested.
 
 **Herds.** All of the above holds while the trap follows a herd.
 - It expects a follower after a confirmation exactly when the first pulse is large and the animal is below the herd limit. That goes both by its place and by the count since the last calm, so with a limit of 1 it never expects one.
@@ -143,13 +152,15 @@ These are proved of `Driver.step`, for any settings and whatever the board answe
 - Rule 6 limits each spell that the camera is on, and not how often a new hint starts another. Wariness does that, but which hints are false alarms is only tested. Spikes that always pair up can still keep the camera on (see Limits).
 - Rule 11 says that a held summary is never dropped, and not how soon it gets its fate. A wary trap may hold it for as long as it's wary.
 - The limit on the comparator is a count of sleeps. The share of time asleep also depends on how long a wake takes, and is only tested.
-- Which way the thresholds move is proved of the tuner, and that a hint can't renew itself is proved of the detector. That the step doesn't undo those is only tested.
+- Which way the thresholds move is proved of the tuner, and that only a false alarm renews a hint is proved of the detector. That the step doesn't undo those is only tested.
 - Rule 5 starts at a confirmation. Whether an animal gets that far is only tested, and one that doesn't makes no miss.
-- A confirmation is any two readings that match, so they may be from a glint and an animal, or from two animals. A summary is proved to agree with the reports, and not with what really passed. Its directions can be wrong, even for a whole herd ([REVIEWS.md](REVIEWS.md)).
+- A confirmation is any two readings that match, so they may be from a glint and an animal, or from two animals. A summary is proved to agree with the reports, and not with what really passed. Rule 12 makes a file's directions agree, and they can still all be wrong (see Limits).
 
 ## What's only tested
 On simulated boards:
-- Following a pulse to its peak, telling animals from grass and glints, catching an animal just after a glint, and the direction, including when it's `unknown`.
+- Following a pulse to its peak, telling animals from grass and glints, and the direction, including when it's `unknown`.
+- That an animal makes a trigger after half a second of calm behind any glint or spike, and that a glint on its side doesn't lengthen its time in the frame.
+- That a herd that meets the filter's move is photographed, and that a lone animal then leaves the thresholds alone.
 - That each animal of a herd gets one picture, that a squall is learned once it has cost the herd limit, and that an open encounter changes nothing in the energy account.
 - That a summary's write is in the account as the card's time.
 - Which hints are false alarms, and that a wary trap doesn't pair separate spikes.

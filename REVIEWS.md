@@ -87,3 +87,6 @@ These follow from the rules as they're written, but could hurt the survey.
 - **A new driver cuts the power to a card that's still writing.** With a fox at 20 s (`crossing: 2s`) and a new `Driver` on the same board at 21.3 s, the simulator panics with "a write lost its power". A new driver is also the only way to change a setting, and README.md doesn't say when that's safe.
 - **A spike can count one deer twice.** A deer from the right at 19 s, with `Spike { at: 20s }`, is two shots and two animals in its summary.
 - **Headlights that last for two light readings end the night.** After 500 lux from 19 to 32 s, a fox at 35 s was shot in the dark without the flash.
+
+## Since those reviews
+The second review's five bugs are fixed, and so are the first's bugs 1 and 2, apart from the inputs that README.md now gives as limits. The first review's bug 3 is still open. The owner has settled that a summary never switches a wary trap's camera on.
