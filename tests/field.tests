@@ -996,3 +996,99 @@ test "a glint on an animal's side lends it no time in the frame, however soon it
     trial.triggers else panic("there wasn't one trigger")
   expect evidence.first.at >= visit.at and not trial.subjects().has("nothing")
 }
+
+test "a spike that makes the trap wary delays the picture of the deer behind it" {
+  visit = Visit { at: 61s, name: "deer", crossing: 3s, size: 90.0, is_from_left: false }
+  var trial = Trial(Scene([mild], [visit], five_glints[..4], spikes: [Spike { at: 60s }]))
+  var unspiked = Trial(Scene([mild], [visit], five_glints[..4]))
+  trial.run_until(70s)
+  unspiked.run_until(70s)
+  [Notice { at, trouble: :wary, change: :began }] = trial.notices else panic("it wasn't just wary")
+  expect 62s < at < 63s and unspiked.notices == []
+  expect trial.subjects() == ["deer"] and trial.directions() == [:right_to_left]
+  expect unspiked.subjects() == ["deer"] and unspiked.directions() == [:right_to_left]
+  expect trial.board.photos[0].shot.at > max(at, unspiked.board.photos[0].shot.at)
+}
+
+test "a fast fox that comes late in a row of glints is a miss" {
+  glints = [20s, 22.7s].map(at => Glint { at, counts: 3000.0 })
+  visit = Visit { ..fox(25.8s, 800ms), is_from_left: false }
+  var trial = Trial(Scene([mild_night], [visit], glints))
+  var after_one = Trial(Scene([mild_night], [visit], glints[1..]))
+  trial.run_until(35s)
+  after_one.run_until(35s)
+  expect trial.misses() == [:camera_not_ready] and trial.directions() == [:right_to_left]
+  expect after_one.triggers is [:shot(Shot { has_flash: true, .. })]
+  expect after_one.subjects() == ["fox"]
+}
+
+test "a wary trap loses an animal that's so faint and slow as to leave calm between its pulses" {
+  visit = Visit { at: 100s, name: "hedgehog", crossing: 5s, size: 12.0 }
+  var trusting = Trial(Scene([mild], [visit]))
+  var wary = Trial(Scene([mild], [visit], five_glints))
+  trusting.run_until(115s)
+  wary.run_until(115s)
+  expect trusting.subjects() == ["hedgehog"] and trusting.directions() == [:unknown]
+  expect wary.triggers == []
+}
+
+test "a glint that's too weak to confirm is learned, and hides a faint animal but not a fox" {
+  (size, has_glint, is_caught) = each((12.0, true, false), (12.0, false, true), (35.0, true, true))
+  glints: List<Glint> = if has_glint { [Glint { at: 20s, counts: 150.0 }] } else { [] }
+  var trial = Trial(Scene([mild], [Visit { ..fox(23s), size }], glints))
+  trial.run_until(35s)
+  if is_caught {
+    expect trial.subjects() == ["fox"] and trial.directions() == [:left_to_right]
+  } else {
+    expect trial.triggers == []
+  }
+}
+
+test "a herd keeps its direction in air that's hotter than its coats" {
+  var trial = Trial(Scene([Weather { ..mild, celsius: 38.0 }], six_deer(20s)))
+  trial.run_until(110s)
+  expect trial.subjects() == names(6) and trial.triggers.size == 6
+  expect trial.board.summaries is [Summary { shots: 6, left_to_right: 6, .. }]
+}
+
+test "a deer in air that's nearly as warm as its coat is photographed, with no direction" {
+  var trial = Trial(Scene([Weather { ..mild, celsius: 29.0 }], six_deer(20s)[..1]))
+  trial.run_until(30s)
+  expect trial.subjects() == names(1) and trial.directions() == [:unknown]
+}
+
+test "a running herd at night outpaces the flash, so every other deer is a miss" {
+  herd = in_file(List.filled(10, 1800), spacing: 1s).map(visit => Visit { ..visit, crossing: 1s })
+  var trial = Trial(Scene([mild_night], herd))
+  trial.run_until(100s)
+  expect trial.subjects() == ["1", "3", "5", "7", "9"]
+  expect trial.misses() == List.filled(4, MissReason.flash_not_ready)
+  expect trial.board.summaries is [Summary { shots: 5, misses: 4, left_to_right: 9, .. }]
+}
+
+test "only a large animal is picked up as the filter moves, and neither hides the fox after it" {
+  is_large = each(true, false)
+  visit = Visit {
+    at: 31.2s,
+    name: "badger",
+    crossing: 4s,
+    size: if is_large { 45.0 } else { 20.0 },
+  }
+
+  var trial = Trial(Scene(dusk, [visit, fox(100s)]))
+  trial.run_until(110s)
+  if is_large {
+    expect trial.subjects() == ["badger", "fox"] and trial.board.photos[0].shot.has_flash
+    expect trial.directions() == [:unknown, :left_to_right]
+  } else {
+    expect trial.subjects() == ["fox"] and trial.directions() == [:left_to_right]
+  }
+}
+
+test "headlights that last for two light readings end the night for a while" {
+  var trial = Trial(Scene(headlights(19s, 13s), [fox(35s), fox(60s)]))
+  trial.run_until(70s)
+  expect trial.subjects() == ["fox", "fox"]
+  expect trial.triggers
+    is [:shot(Shot { has_flash: false, .. }), :shot(Shot { has_flash: true, .. })]
+}
