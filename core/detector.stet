@@ -69,6 +69,16 @@ pub data Pulse {
 // may yet grow into that, or else it's the first pulse of something new.
 pub data Rival { hinted_at: Duration, peak: Reading }
 
+// What a reading is to the pulse that's being followed.
+type Turn =
+  | pair       // It's the second pulse.
+  | mistimed   // It's too late to be the second pulse, or it would be that but is too soon.
+  | faded      // The pulse was too weak to confirm anything, and has fallen.
+  | new_pulse  // It's a strong or higher pulse on the same side, after this one has ended.
+  | new_peak   // It's a better peak for this pulse.
+  | rival      // It begins or continues a `Rival`.
+  | other
+
 // Which sides of zero the signal has moved on. One pulse keeps to one side, and waving doesn't.
 pub type Sides = neither | above | below | both
 
@@ -147,25 +157,106 @@ pub inline fn Detector.observe(
 
   (next, finding) = match self {
     :quiet => (listen(reading, thresholds), Finding.nothing)
-    // Calm ends a wary trap's hint, so that separate spikes can't pair up.
-    :following(pulse) if is_wary and pulse.after(reading, thresholds).has_ended =>
-      (Detector.quiet, Finding.false_alarm)
-    :following(pulse) => follow_either(pulse, reading, thresholds, air, settings)
+    :following(pulse) => follow(pulse, reading, thresholds, air, is_wary, settings)
     :restless(unrest) => wait_for_calm(unrest, reading, thresholds, settings)
-  }
-
-  if next is :following(pulse) and pulse.has_run_out(reading.at, settings) {
-    self = give_up(pulse, reading, thresholds)
-    return :false_alarm
   }
 
   self = next
   finding
 }
 
-// Each new peak starts the gap again, so a signal that keeps creeping up would hold the camera on
-// for good. An animal's pulse takes no longer to rise than the gap that follows it.
-fn longest_hint(settings: Settings) -> Duration { settings.max_gap * 2 }
+fn listen(reading: Reading, thresholds: Thresholds) -> Detector {
+  if reading.strength() < thresholds.hint { :quiet } else { following_from(reading) }
+}
+
+// Every way that a hint can end is a `return` here, and every way that another can take its place
+// sets `is_replaced`. Either is a false alarm, unless an animal or a weak pulse is found.
+fn follow(
+  before: Pulse,
+  reading: Reading,
+  thresholds: Thresholds,
+  air: Temperature,
+  is_wary: Bool,
+  settings: Settings,
+) -> (Detector, Finding) {
+  // Calm ends a wary trap's hint, so that separate spikes can't pair up.
+  if is_wary and before.after(reading, thresholds).has_ended { return (:quiet, :false_alarm) }
+
+  // A rival takes over first, since this very reading may be its pair.
+  var pulse = before, is_replaced = false
+  if before.rival is some(rival) and before.gives_way_to(rival, reading, thresholds, settings) {
+    pulse = before.successor(rival.hinted_at, rival.peak, reading.at)
+    is_replaced = true
+  }
+
+  match pulse.turn(reading, thresholds, settings) {
+    :pair => {
+      evidence = pulse.evidence(reading, thresholds, air, settings)
+      return (restless_from(reading.at), :animal(evidence))
+    }
+    :mistimed => return (give_up(pulse, reading, thresholds), :false_alarm)
+    :faded =>
+      return (:quiet, if is_replaced { :false_alarm } else { :background(pulse.peak.strength()) })
+    :new_pulse => {
+      pulse = pulse.successor(reading.at, reading, reading.at)
+      is_replaced = true
+    }
+    :new_peak => pulse = pulse.successor(pulse.hinted_at, reading, reading.at)
+    :rival => pulse = pulse.with_rival(reading)
+    :other => pulse = pulse.after(reading, thresholds)
+  }
+
+  if pulse.has_run_out(reading.at, settings) {
+    return (give_up(pulse, reading, thresholds), :false_alarm)
+  }
+
+  (:following(pulse), if is_replaced { :false_alarm } else { :nothing })
+}
+
+fn Pulse.turn(self, reading: Reading, thresholds: Thresholds, settings: Settings) -> Turn {
+  gap = reading.at - @peak.at
+  if gap > settings.max_gap { return :mistimed }
+  if @is_matched_by(reading, thresholds) {
+    return if gap < settings.min_gap { :mistimed } else { :pair }
+  }
+
+  // A strong pulse on the same side as one that's over takes its place, even if it's lower. A gap
+  // from the earlier peak would make a running animal seem slow, and still in the frame.
+  height = @peak.height_of(reading)
+  is_over = @has_ended or @has_rebounded
+  if height > @peak.strength() or (is_over and height >= thresholds.confirm) {
+    return if @has_ended { :new_pulse } else { :new_peak }
+  }
+
+  if @peak.strength() < thresholds.confirm {
+    return if @peak.has_fallen(reading, thresholds) { :faded } else { :other }
+  }
+
+  // A glint's rebound comes with no calm before it, so it's never a rival.
+  if @has_ended and -height >= thresholds.confirm { :rival } else { :other }
+}
+
+// The two elements see the same body, so their pulses are alike. A flash of sunlight makes one
+// pulse and only a small rebound.
+fn Pulse.is_matched_by(self, reading: Reading, thresholds: Thresholds) -> Bool {
+  first = @peak.strength()
+  second = -@peak.height_of(reading)
+  min(first, second) >= thresholds.confirm and second >= first / 3
+}
+
+// A rival takes a pulse's place once it can no longer grow into that one's pair.
+fn Pulse.gives_way_to(
+  self,
+  rival: Rival,
+  reading: Reading,
+  thresholds: Thresholds,
+  settings: Settings,
+) -> Bool {
+  gap = reading.at - @peak.at
+  if gap > settings.max_gap { return true }
+  if gap >= settings.min_gap and @is_matched_by(reading, thresholds) { return false }
+  rival.peak.has_fallen(reading, thresholds) or @has_run_out(reading.at, settings)
+}
 
 // Without the camera, calm ends a hint as it does a wary trap's. Otherwise a glint could pair with
 // a fast animal, which would be gone by the time that the camera had started. But an animal that's
@@ -176,9 +267,9 @@ fn Pulse.has_run_out(self, now: Duration, settings: Settings) -> Bool {
     or (@has_ended and not is_slow and not @may_hold_camera(now, settings))
 }
 
-fn listen(reading: Reading, thresholds: Thresholds) -> Detector {
-  if reading.strength() < thresholds.hint { :quiet } else { following_from(reading) }
-}
+// Each new peak starts the gap again, so a signal that keeps creeping up would hold the camera on
+// for good. An animal's pulse takes no longer to rise than the gap that follows it.
+fn longest_hint(settings: Settings) -> Duration { settings.max_gap * 2 }
 
 // The calm so far still counts, since waiting for another would hide an animal that's just
 // arriving.
@@ -188,6 +279,11 @@ fn give_up(pulse: Pulse, reading: Reading, thresholds: Thresholds) -> Detector {
     since: reading.at,
     last_movement: pulse.after(reading, thresholds).last_movement,
   })
+}
+
+// A pulse that's followed afresh from this peak, and keeps only this one's time with the camera.
+fn Pulse.successor(self, hinted_at: Duration, peak: Reading, now: Duration) -> Pulse {
+  Pulse { alerted_at: @alerted_at, hinted_at, peak, last_movement: now }
 }
 
 fn Pulse.after(self, reading: Reading, thresholds: Thresholds) -> Pulse {
@@ -206,100 +302,38 @@ fn Pulse.with_rival(self, reading: Reading) -> Pulse {
   Pulse { ..self, rival }
 }
 
+fn Pulse.evidence(
+  self,
+  second: Reading,
+  thresholds: Thresholds,
+  air: Temperature,
+  settings: Settings,
+) -> Evidence {
+  Evidence {
+    hinted_at: @hinted_at,
+    first: @peak,
+    second,
+    thresholds,
+    air,
+
+    // With calm between them, the first pulse may have been a glint, and not the animal's.
+    direction: if @has_ended {
+      :unknown
+    } else {
+      direction(@peak.signal, air, settings.coat_temperature)
+    },
+  }
+}
+
 // How far a reading is from zero. It's positive on the same side as this one.
 fn Reading.height_of(self, reading: Reading) -> Int {
   if @signal > 0 { Int(reading.signal) } else { -Int(reading.signal) }
 }
 
-// Follows a pulse, until it has a rival that can no longer be its pair. That then takes its place.
-fn follow_either(
-  pulse: Pulse,
-  reading: Reading,
-  thresholds: Thresholds,
-  air: Temperature,
-  settings: Settings,
-) -> (Detector, Finding) {
-  outcome = follow(pulse, reading, thresholds, air, settings)
-  rival = pulse.rival else return outcome
-  may_still_pair = rival.peak.height_of(reading) > thresholds.hint / 2
-    and reading.at - pulse.peak.at <= settings.max_gap
-    and not pulse.has_run_out(reading.at, settings)
-  if may_still_pair or outcome.1 is :animal(_) { return outcome }
-
-  successor = Pulse {
-    alerted_at: pulse.alerted_at,
-    hinted_at: rival.hinted_at,
-    peak: rival.peak,
-    last_movement: reading.at,
-  }
-
-  (next, finding) = follow(successor, reading, thresholds, air, settings)
-  (next, if finding is :animal(_) { finding } else { :false_alarm })
-}
-
-fn follow(
-  pulse: Pulse,
-  reading: Reading,
-  thresholds: Thresholds,
-  air: Temperature,
-  settings: Settings,
-) -> (Detector, Finding) {
-  gap = reading.at - pulse.peak.at
-  peak = pulse.peak.strength()
-  if gap > settings.max_gap { return (give_up(pulse, reading, thresholds), :false_alarm) }
-
-  height = pulse.peak.height_of(reading)
-
-  // A strong pulse on the same side as one that's over takes its place, even if it's lower. A gap
-  // from the earlier peak would make a running animal seem slow, and still in the frame.
-  is_over = pulse.has_ended or pulse.has_rebounded
-  if height > peak or (is_over and height >= thresholds.confirm) {
-    hinted_at = if pulse.has_ended { reading.at } else { pulse.hinted_at }
-    next = Pulse {
-      alerted_at: pulse.alerted_at,
-      hinted_at,
-      peak: reading,
-      last_movement: reading.at,
-    }
-
-    return (:following(next), if pulse.has_ended { :false_alarm } else { :nothing })
-  }
-
-  still_following: Detector = :following(pulse.after(reading, thresholds))
-
-  if peak < thresholds.confirm {
-    // It has to fall well below the hint, or noise on an animal's rising edge would end it.
-    has_fallen = height <= thresholds.hint / 2
-    return if has_fallen { (:quiet, :background(peak)) } else { (still_following, :nothing) }
-  }
-
-  if -height < thresholds.confirm { return (still_following, :nothing) }
-
-  // The two elements see the same body, so their pulses are alike. A flash of sunlight makes one
-  // pulse and a small rebound, with no calm between them.
-  if -height < peak / 3 {
-    if not pulse.has_ended { return (still_following, :nothing) }
-    return (:following(pulse.with_rival(reading)), :nothing)
-  }
-
-  if gap < settings.min_gap { return (give_up(pulse, reading, thresholds), :false_alarm) }
-
-  evidence = Evidence {
-    hinted_at: pulse.hinted_at,
-    first: pulse.peak,
-    second: reading,
-    thresholds,
-    air,
-
-    // With calm between them, the first pulse may have been a glint, and not the animal's.
-    direction: if pulse.has_ended {
-      :unknown
-    } else {
-      direction(pulse.peak.signal, air, settings.coat_temperature)
-    },
-  }
-
-  (restless_from(reading.at), :animal(evidence))
+// Whether the pulse with this peak has fallen by this reading. It has to fall well below the hint,
+// or noise on an animal's rising edge would end it.
+fn Reading.has_fallen(self, reading: Reading, thresholds: Thresholds) -> Bool {
+  @height_of(reading) <= thresholds.hint / 2
 }
 
 fn wait_for_calm(
