@@ -79,18 +79,19 @@ type Turn =
   | rival      // It begins or continues a `Rival`.
   | other
 
-// Which sides of zero the signal has moved on. One pulse keeps to one side, and waving doesn't.
-pub type Sides = neither | above | below | both
+pub type Side = above | below
+
+// How the signal has moved during some unrest. One pulse keeps to one side of zero, one animal
+// crosses it once, and waving goes on crossing it. A side is that of the last movement.
+pub type Motion = still | one_sided(Side) | crossed_once(Side) | waving
 
 pub data Unrest {
   since: Duration,
   last_movement: Duration,
-  sides: Sides = :neither,
+  motion: Motion = :still,
 
-  // An animal may have arrived while the motor hid it, with both of its pulses still to pass. So
-  // `sides` starts again when the signal first crosses zero.
+  // An animal may have arrived while the motor hid it, with both of its pulses still to pass.
   is_after_motor: Bool = false,
-  has_crossed: Bool = false,
 }
 
 pub type Detector = quiet | following(Pulse) | restless(Unrest)
@@ -348,33 +349,30 @@ fn wait_for_calm(
     return (if is_over { :quiet } else { :restless(unrest) }, :nothing)
   }
 
-  next = unrest.after(reading)
+  next = Unrest { ..unrest, last_movement: reading.at, motion: unrest.motion.after(reading) }
   is_background = lasted > patience(next, settings)
   (:restless(next), if is_background { :background(reading.strength()) } else { :nothing })
 }
 
-fn Unrest.after(self, movement: Reading) -> Unrest {
-  next = Unrest { ..self, last_movement: movement.at, sides: @sides.including(movement) }
-  if next.sides is not :both or not @is_after_motor or @has_crossed { return next }
-  Unrest { ..next, sides: Sides.neither.including(movement), has_crossed: true }
+fn Motion.after(self, movement: Reading) -> Motion {
+  side: Side = if movement.signal > 0 { :above } else { :below }
+  match self {
+    :still => :one_sided(side)
+    :one_sided(last) => if side == last { self } else { :crossed_once(side) }
+    :crossed_once(last) => if side == last { self } else { :waving }
+    :waving => :waving
+  }
 }
 
 // How long movement has to go on to be background. Waving has to be learned well before the
 // detector starts again. Movement on one side may be the rest of an animal's second pulse, which
 // takes up to a gap to rise and another to fall. A whole animal takes twice that.
 fn patience(unrest: Unrest, settings: Settings) -> Duration {
-  if unrest.sides is :both {
-    min(settings.max_gap, longest_restlessness / 2)
-  } else if unrest.has_crossed {
-    settings.max_gap * 4
-  } else {
-    settings.max_gap * 2
+  match unrest.motion {
+    :still | :one_sided(_) => settings.max_gap * 2
+    :crossed_once(_) if unrest.is_after_motor => settings.max_gap * 4
+    :crossed_once(_) | :waving => min(settings.max_gap, longest_restlessness / 2)
   }
-}
-
-fn Sides.including(self, reading: Reading) -> Sides {
-  side: Sides = if reading.signal > 0 { :above } else { :below }
-  if self is :neither or self == side { side } else { :both }
 }
 
 // In air that's hotter than its coat an animal looks cold, so its pulses come the other way round.
