@@ -33,7 +33,7 @@ spec fn Driver.is_out_of_hiding(
   thresholds: Thresholds,
   now: Duration,
 ) -> Bool {
-  @detector.is_after_motor()
+  @herd.may_be_hidden
     and not (@herd.leader is some(leader) and now - leader.second.at <= 5s)
     and Int(status.signal).abs() >= thresholds.confirm * @settings.large_factor
 }

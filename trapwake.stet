@@ -8,11 +8,11 @@ part terms
 
 import ./board { Board, Pins, Status }
 import ./core/camera { Camera, Sighting, Situation, has_left, has_summary_hung, sighting_of }
-import ./core/detector { Detector, completes_pair, is_confirmation }
+import ./core/detector { Conditions, Detector, completes_pair, is_confirmation }
 import ./core/encounters { Encounters, adds_up }
 import ./core/energy
 import ./core/filter { Filter }
-import ./core/herd { Herd, is_large }
+import ./core/herd { Herd }
 import ./core/outbox
 import ./core/settings
 import ./core/trail { Trail }
@@ -196,6 +196,8 @@ pub unique type Driver {
       and @herd.length < @settings.herd_limit
   }
 
+  claim if @herd.may_be_hidden { @detector is :restless(_) }
+
   // A new driver is on schedule, and stays so. That can't be a plain claim of the type, since the
   // clock moves at the start of a step, and the stages only catch up by its end.
   claim every pub method {
@@ -207,7 +209,7 @@ pub fn Driver.new(settings: Settings = Settings {}) -> Driver {
   claim every trouble: Trouble { not result.has(trouble) }
   claim result.open_encounter() is none and result.encounters.ended() == 0
   claim result.encounters.triggers == [] and result.encounters.pictures == []
-  claim result.camera.outbox is :empty and not result.detector.is_after_motor()
+  claim result.camera.outbox is :empty and not result.herd.may_be_hidden
 
   Driver { settings }
 }
@@ -414,9 +416,9 @@ pub fn Driver.step(edit self) -> Report uses board.Board {
       }
     }
 
-  // Only the motor begins the wait for such a pulse.
-  claim if @detector.is_after_motor() {
-    (old @detector).is_after_motor() or @pins.motor is not :off
+  // Only the motor's start begins the wait for such a pulse, and it lasts as long as the unrest.
+  claim if old @pins.motor is not :off or @pins.motor is :off {
+    @herd.may_be_hidden == (old @herd.may_be_hidden and @detector is :restless(_))
   }
 
   // Unless it has just hung, the camera is on for any animal or picture, and for any hint that's
@@ -768,7 +770,7 @@ pub fn Driver.step(edit self) -> Report uses board.Board {
       and @trail.ahead == evidence.direction
       and @trail.parted_at is none
       and @trail.calm_since is none
-  } else if (old @detector).is_after_motor()
+  } else if old @herd.may_be_hidden
       and @detector is :following(_)
       and not (old @herd).expects_follower(@now()) {
     @trail.ahead is :unknown and @trail.parted_at is none
@@ -849,7 +851,8 @@ pub fn Driver.step(edit self) -> Report uses board.Board {
   }
 
   orders = @camera.advance(situation, @settings)
-  @filter.advance(now, not is_hinted and not @camera.is_occupied(), @settings)
+  is_between_animals = not is_hinted and not @camera.is_occupied()
+  if @filter.advance(now, is_between_animals, @settings) { @herd.expect_hidden() }
   @encounters.record(orders.trigger, orders.finished)
   report = Report {
     trigger: orders.trigger,
@@ -867,9 +870,7 @@ pub fn Driver.step(edit self) -> Report uses board.Board {
     proof_only(if @pins.is_camera_on and report.is_silent(@settings) { @silent_since } else { now })
   if is_disturbing(@filter, @camera) {
     @disturbed_at = now
-
-    // At the start the background isn't known yet, so any wind would pass for a herd.
-    @detector = detector.restless_from(now, @filter.is_moving_for_dusk_or_dawn())
+    @detector = detector.restless_from(now)
   }
 
   // The pins go first, so that the charger has stopped before a write starts.
@@ -942,34 +943,29 @@ fn Driver.listen(edit self, signal: i16) {
   // The trap's own noise is neither an animal nor background. And the camera takes one animal at a
   // time.
   if reading.at - @disturbed_at <= @settings.settle or @camera.waiting is not none {
-    @detector = detector.restless_from(reading.at, @detector.is_after_motor())
+    @detector = detector.restless_from(reading.at)
     return
   }
 
-  // A follower needs no calm before it. But it has to come after its leader's trigger, even if the
-  // board's clock has stood still.
-  if @herd.is_follower(reading, @settings)
-      and @detector is :restless(unrest)
-      and reading.at > unrest.since {
-    @detector = detector.following_from(reading)
-    @herd.stop_expecting()
-    return
-  }
-
-  // Nor does a large pulse after the motor, which may have hidden the head of a herd. There's no
-  // telling whether it's an animal's first pulse or its second.
+  // A herd's next animal needs no calm before it. But it has to come after the last one's trigger,
+  // even if the board's clock has stood still.
   if @detector is :restless(unrest)
-      and unrest.is_after_motor
       and reading.at > unrest.since
-      and not @herd.expects_follower(reading.at)
-      and is_large(reading, thresholds, @settings) {
+      and @herd.ahead_of(reading, thresholds, @settings) is some(ahead) {
     @detector = detector.following_from(reading)
     @herd.stop_expecting()
-    @trail.add_unseen()
+    if ahead is :unseen { @trail.add_unseen() }
     return
   }
 
-  match @detector.observe(reading, thresholds, @air, @false_alarms.is_wary(), @settings) {
+  conditions = Conditions {
+    thresholds,
+    air: @air,
+    is_wary: @false_alarms.is_wary(),
+    may_hide_animal: @herd.may_be_hidden,
+  }
+
+  match @detector.observe(reading, conditions, @settings) {
     :animal(evidence) => {
       sighting = @encounters.admit(@trail.add(evidence))
       @camera.confirm(sighting)

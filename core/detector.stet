@@ -85,16 +85,17 @@ pub type Side = above | below
 // crosses it once, and waving goes on crossing it. A side is that of the last movement.
 pub type Motion = still | one_sided(Side) | crossed_once(Side) | waving
 
-pub data Unrest {
-  since: Duration,
-  last_movement: Duration,
-  motion: Motion = :still,
-
-  // An animal may have arrived while the motor hid it, with both of its pulses still to pass.
-  is_after_motor: Bool = false,
-}
+pub data Unrest { since: Duration, last_movement: Duration, motion: Motion = :still }
 
 pub type Detector = quiet | following(Pulse) | restless(Unrest)
+
+// What a reading is judged by, besides the settings.
+pub data Conditions {
+  thresholds: Thresholds,
+  air: Temperature,
+  is_wary: Bool = false,
+  may_hide_animal: Bool = false,  // Unrest may have both of an animal's pulses still to come.
+}
 
 // A false alarm is a hint that was given up on.
 pub type Finding = nothing | background(Strength) | false_alarm | animal(Evidence)
@@ -102,11 +103,9 @@ pub type Finding = nothing | background(Strength) | false_alarm | animal(Evidenc
 pub fn Reading.strength(self) -> Strength { Int(@signal).abs() }
 
 // A detector that has forgotten everything, and waits for the signal to be calm.
-pub fn restless_from(now: Duration, is_after_motor: Bool = false) -> Detector {
-  :restless(Unrest { since: now, last_movement: now, is_after_motor })
+pub fn restless_from(now: Duration) -> Detector {
+  :restless(Unrest { since: now, last_movement: now })
 }
-
-pub fn Detector.is_after_motor(self) -> Bool { self is :restless(unrest) and unrest.is_after_motor }
 
 // A detector that has taken this reading as a hint.
 pub fn following_from(reading: Reading) -> Detector {
@@ -124,23 +123,21 @@ pub fn Pulse.may_hold_camera(self, now: Duration, settings: Settings) -> Bool {
 pub inline fn Detector.observe(
   edit self,
   reading: Reading,
-  thresholds: Thresholds,
-  air: Temperature,
-  is_wary: Bool,
+  conditions: Conditions,
   settings: Settings,
 ) -> Finding {
-  proved require if is_wary and self is :following(pulse) { not pulse.has_ended }
+  proved require if conditions.is_wary and self is :following(pulse) { not pulse.has_ended }
 
   claim never allocates
 
   // A quiet detector takes every hint, and nothing less.
   claim if old self is :quiet {
-    (self is :following(_)) == (Int(reading.signal).abs() >= thresholds.hint)
+    (self is :following(_)) == (Int(reading.signal).abs() >= conditions.thresholds.hint)
   }
 
   // A pair of matching pulses is never passed over.
   claim if old self is :following(pulse)
-      and completes_pair(pulse.peak, reading, thresholds, settings) {
+      and completes_pair(pulse.peak, reading, conditions.thresholds, settings) {
     result is :animal(evidence) and evidence.first == pulse.peak and evidence.second == reading
   }
 
@@ -157,9 +154,9 @@ pub inline fn Detector.observe(
   }
 
   (next, finding) = match self {
-    :quiet => (listen(reading, thresholds), Finding.nothing)
-    :following(pulse) => follow(pulse, reading, thresholds, air, is_wary, settings)
-    :restless(unrest) => wait_for_calm(unrest, reading, thresholds, settings)
+    :quiet => (listen(reading, conditions.thresholds), Finding.nothing)
+    :following(pulse) => follow(pulse, reading, conditions, settings)
+    :restless(unrest) => wait_for_calm(unrest, reading, conditions, settings)
   }
 
   self = next
@@ -175,11 +172,11 @@ fn listen(reading: Reading, thresholds: Thresholds) -> Detector {
 fn follow(
   before: Pulse,
   reading: Reading,
-  thresholds: Thresholds,
-  air: Temperature,
-  is_wary: Bool,
+  conditions: Conditions,
   settings: Settings,
 ) -> (Detector, Finding) {
+  Conditions { thresholds, air, is_wary, .. } = conditions
+
   // Calm ends a wary trap's hint, so that separate spikes can't pair up.
   if is_wary and before.after(reading, thresholds).has_ended { return (:quiet, :false_alarm) }
 
@@ -340,17 +337,17 @@ fn Reading.has_fallen(self, reading: Reading, thresholds: Thresholds) -> Bool {
 fn wait_for_calm(
   unrest: Unrest,
   reading: Reading,
-  thresholds: Thresholds,
+  conditions: Conditions,
   settings: Settings,
 ) -> (Detector, Finding) {
   lasted = reading.at - unrest.since
-  if reading.strength() < thresholds.hint {
+  if reading.strength() < conditions.thresholds.hint {
     is_over = reading.at - unrest.last_movement >= calm_time or lasted >= longest_restlessness
     return (if is_over { :quiet } else { :restless(unrest) }, :nothing)
   }
 
   next = Unrest { ..unrest, last_movement: reading.at, motion: unrest.motion.after(reading) }
-  is_background = lasted > patience(next, settings)
+  is_background = lasted > patience(next.motion, conditions.may_hide_animal, settings)
   (:restless(next), if is_background { :background(reading.strength()) } else { :nothing })
 }
 
@@ -367,10 +364,10 @@ fn Motion.after(self, movement: Reading) -> Motion {
 // How long movement has to go on to be background. Waving has to be learned well before the
 // detector starts again. Movement on one side may be the rest of an animal's second pulse, which
 // takes up to a gap to rise and another to fall. A whole animal takes twice that.
-fn patience(unrest: Unrest, settings: Settings) -> Duration {
-  match unrest.motion {
+fn patience(motion: Motion, may_hide_animal: Bool, settings: Settings) -> Duration {
+  match motion {
     :still | :one_sided(_) => settings.max_gap * 2
-    :crossed_once(_) if unrest.is_after_motor => settings.max_gap * 4
+    :crossed_once(_) if may_hide_animal => settings.max_gap * 4
     :crossed_once(_) | :waving => min(settings.max_gap, longest_restlessness / 2)
   }
 }

@@ -1,11 +1,15 @@
 const fixed = Thresholds { hint: 100, confirm: 200 }
+const usual = Conditions { thresholds: fixed, air: 100 }
 
 // Gives a quiet detector a reading at each step, and returns all that it finds.
 fn findings(signals: [i16], step: Duration = 100ms, is_wary: Bool = false) -> List<Finding> {
   var detector = Detector.quiet, found = List<Finding>()
   for index, signal in signals {
-    finding =
-      detector.observe(Reading { at: step * index, signal }, fixed, 100, is_wary, Settings {})
+    finding = detector.observe(
+      Reading { at: step * index, signal },
+      Conditions { ..usual, is_wary },
+      Settings {},
+    )
     if finding is not :nothing { found.push(finding) }
   }
 
@@ -155,7 +159,7 @@ test "waving that the thresholds can't rise above counts every ten seconds" {
 test "a stuck sensor makes one hint and no more" {
   var detector = Detector.quiet
   for tick in 0..600 {
-    _ = detector.observe(Reading { at: 100ms * tick, signal: 900 }, fixed, 100, false, Settings {})
+    _ = detector.observe(Reading { at: 100ms * tick, signal: 900 }, usual, Settings {})
     expect (detector is :following(_)) == (tick <= 30)
   }
 }

@@ -9,7 +9,6 @@ pub type Filter {
   is_dark: Bool = false,
   was_bright: Bool = false,       // Whether the last light reading was above `dawn_lux`.
   position: Position = :unknown,  // Where it is, or is on its way to.
-  is_first_move: Bool = true,
   pub readonly motor: Motor = :off,
 
   // The end of the wake that started the motor. It's none until that wake is over.
@@ -21,9 +20,6 @@ pub fn Filter.new() -> Filter { Filter {} }
 
 pub fn Filter.is_set_for_night(self) -> Bool { @position is :night }
 
-// The motor also runs once at the start, to put the filter in a known position.
-pub fn Filter.is_moving_for_dusk_or_dawn(self) -> Bool { @motor is not :off and not @is_first_move }
-
 pub fn Filter.see_light(edit self, lux: u32, settings: Settings) {
   // One bright reading may be headlights.
   is_bright = lux > settings.dawn_lux
@@ -31,18 +27,22 @@ pub fn Filter.see_light(edit self, lux: u32, settings: Settings) {
   @was_bright = is_bright
 }
 
-pub fn Filter.advance(edit self, now: Duration, may_start: Bool, settings: Settings) {
-  wanted: Position = if @is_dark { :night } else { :day }
+// Starts or stops the motor, and returns whether a move at dusk or dawn has just begun. The motor
+// also runs once at the start, to put the filter in a known position.
+pub fn Filter.advance(edit self, now: Duration, may_start: Bool, settings: Settings) -> Bool {
   if @motor is not :off {
     if @started_at is some(at) and now - at >= settings.filter_travel {
       @motor = :off
       @started_at = none
     }
-  } else if may_start and @position != wanted {
-    @is_first_move = @position is :unknown
-    @position = wanted
-    @motor = if @is_dark { :to_night } else { :to_day }
+
+    return false
   }
+
+  wanted: Position = if @is_dark { :night } else { :day }
+  if not may_start or @position == wanted { return false }
+  @motor = if @is_dark { :to_night } else { :to_day }
+  replace(edit @position, wanted) is not :unknown
 }
 
 // The motor's travel counts from here, since the pins may not have been set any earlier.

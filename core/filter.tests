@@ -3,10 +3,10 @@ fn moves(levels: [u32]) -> List<Motor> {
   var filter = Filter(), motors = List<Motor>()
   for index, lux in levels {
     filter.see_light(lux, Settings {})
-    filter.advance(10s * index, true, Settings {})
+    _ = filter.advance(10s * index, true, Settings {})
     motors.push(filter.motor)
     filter.end_wake(10s * index)
-    filter.advance(10s * index + 1s, true, Settings {})
+    _ = filter.advance(10s * index + 1s, true, Settings {})
   }
 
   motors
@@ -35,14 +35,26 @@ test "night ends only at the second bright reading in a row" {
 test "it waits for leave to start, and then runs for the whole of its travel" {
   var filter = Filter()
   filter.see_light(0, Settings {})
-  filter.advance(1s, false, Settings {})
+  _ = filter.advance(1s, false, Settings {})
   expect filter.motor == :off and not filter.is_set_for_night()
 
-  filter.advance(2s, true, Settings {})
+  _ = filter.advance(2s, true, Settings {})
   filter.end_wake(2s)
-  filter.advance(2199ms, false, Settings {})
+  _ = filter.advance(2199ms, false, Settings {})
   expect filter.motor == :to_night
 
-  filter.advance(2200ms, false, Settings {})
+  _ = filter.advance(2200ms, false, Settings {})
   expect filter.motor == :off and filter.is_set_for_night()
+}
+
+test "only the wake that begins a move at dusk or dawn says so" {
+  var filter = Filter()
+  for index, lux in [u32(500), 0, 500] {
+    for _ in 0..2 { filter.see_light(lux, Settings {}) }
+    expect filter.advance(10s * index, true, Settings {}) == (index > 0)
+    filter.end_wake(10s * index)
+    for wait in [100ms, 200ms, 1s] {
+      expect not filter.advance(10s * index + wait, true, Settings {})
+    }
+  }
 }
