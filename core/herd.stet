@@ -29,6 +29,10 @@ pub type Herd {
 pub fn Herd.new() -> Herd { Herd {} }
 
 // Call it at every wake, before any `add`.
+//
+// This times a calm as the detector does, from the last movement to a reading that's still calm.
+// Timed as `Trail` does it, the count would outlive a calm that had made the detector quiet, and
+// the next herd would reach the limit early.
 pub fn Herd.observe(edit self, reading: Reading, hint: Level) {
   if reading.strength() >= hint {
     @last_movement = reading.at

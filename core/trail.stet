@@ -20,8 +20,11 @@ pub type Trail {
 pub fn Trail.new() -> Trail { Trail {} }
 
 // Call it at every wake, before any `add`.
+//
+// This times a calm from its first reading to the one that ends it, and not as `Herd` does. An idle
+// trap may sleep through the calm's last second, and be woken by the next animal's own hint. And
+// counting from the last movement would part two animals on less calm than the readings show.
 pub fn Trail.observe(edit self, reading: Reading, hint: Level) {
-  // The calm lasts until a reading ends it, since an idle trap may sleep through its last second.
   if @parted_at is none and @calm_since is some(since) and reading.at - since >= parting_calm {
     @parted_at = reading.at
   }
