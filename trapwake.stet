@@ -11,6 +11,7 @@ import ./core/camera { Camera, Sighting, Situation, has_left, has_summary_hung, 
 import ./core/detector { Conditions, Detector, completes_pair, is_confirmation }
 import ./core/encounters { Encounters, adds_up }
 import ./core/energy
+import ./core/fate
 import ./core/filter { Filter }
 import ./core/herd { Herd }
 import ./core/outbox
@@ -41,7 +42,7 @@ pub type Account = energy.Account
 pub type Draw = energy.Draw
 pub type Load = energy.Load
 
-pub type Fate = camera.Fate
+pub type Fate = fate.Fate
 pub type Miss = camera.Miss
 pub type MissReason = camera.MissReason
 pub type Picture = camera.Picture

@@ -4,6 +4,7 @@
 import ../board { Status }
 import ./detector { Evidence }
 import ./encounters { Summary }
+import ./fate { Fate, fate_of_wait, fate_of_write }
 import ./outbox { Outbox, Receipt }
 import ./settings { Settings }
 
@@ -20,7 +21,6 @@ pub data Miss { at: Duration, reason: MissReason, evidence: Evidence, encounter:
 pub type Trigger = shot(Shot) | miss(Miss)
 
 // What came of a shot.
-pub type Fate = saved | camera_stuck | card_failed | card_stuck
 pub data Picture { shot: Shot, fate: Fate }
 
 pub type Work = idle | exposing(Shot) | writing(Shot, Duration)
@@ -143,7 +143,7 @@ pub inline fn Camera.advance(edit self, situation: Situation, settings: Settings
   if @is_occupied() { @last_occupied = now }
 
   var receipt =
-    @outbox.settle(now, status, @is_powered and @work is :idle, settings.picture_timeout)
+    @outbox.release(now, status, @is_powered and @work is :idle, settings.picture_timeout)
   (write, finished) = @move_picture_on(now, status, settings.picture_timeout)
   is_stuck = finished?.fate is some(:camera_stuck | :card_stuck)
     or receipt?.fate is some(:camera_stuck | :card_stuck)
@@ -179,30 +179,19 @@ fn Camera.move_picture_on(
   status: Status,
   timeout: Duration,
 ) -> (Shot?, Picture?) {
-  match @work {
-    :idle => (none, none)
-    :exposing(shot) => {
-      if status.camera is :has_picture and status.card is not :busy {
-        @work = :writing(shot, now)
-        return (shot, none)
-      }
-
-      if now - shot.at <= timeout { return (none, none) }
-      @work = :idle
-      (none, Picture { shot, fate: if status.card is :busy { :card_stuck } else { :camera_stuck } })
+  (shot, fate) = match @work {
+    :idle => return (none, none)
+    :exposing(held) if status.camera is :has_picture and status.card is not :busy => {
+      @work = :writing(held, now)
+      return (held, none)
     }
-    :writing(shot, since) => {
-      fate: Fate = match status.card {
-        :idle => :saved
-        :failed => :card_failed
-        :busy if now - since > timeout => :card_stuck
-        :busy => return (none, none)
-      }
-
-      @work = :idle
-      (none, Picture { shot, fate })
-    }
+    :exposing(held) => (held, fate_of_wait(status.card, now - held.at, timeout))
+    :writing(held, since) => (held, fate_of_write(status.card, now - since, timeout))
   }
+
+  picture = Picture { shot, fate: fate else return (none, none) }
+  @work = :idle
+  (none, picture)
 }
 
 // Shoots the waiting animal if it can, or gives up if it has left. Returns none if it still waits.

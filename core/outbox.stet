@@ -1,6 +1,7 @@
 // Holds one encounter's summary until it's on the card, or has been given up on.
 import ../board { Status }
 import ./encounters { Summary }
+import ./fate { Fate, fate_of_wait, fate_of_write }
 
 // What came of a summary. It's `skipped` if the outbox still held an earlier one.
 pub type SummaryFate = saved | camera_stuck | card_failed | card_stuck | skipped
@@ -18,38 +19,26 @@ pub spec fn Outbox.held(self) -> Summary? {
 
 // Lets go of the summary if its fate is now known. `has_turn` means that since the last wake the
 // camera has been on, with no picture in hand.
-pub fn Outbox.settle(
+pub fn Outbox.release(
   edit self,
   now: Duration,
   status: Status,
   has_turn: Bool,
   timeout: Duration,
 ) -> Receipt? {
-  match self {
-    :empty => none
-    :waiting(summary, since) => {
-      // Time that's spent behind an animal or a picture says nothing against the hardware.
-      if not has_turn or can_take_summary(status) {
-        self = :waiting(summary, now)
-        return none
-      }
-
-      if now - since <= timeout { return none }
-      self = :empty
-      Receipt { summary, fate: if status.card is :busy { :card_stuck } else { :camera_stuck } }
+  (summary, fate) = match self {
+    :empty => return none
+    // Time that's spent behind an animal or a picture says nothing against the hardware.
+    :waiting(held, _) if not has_turn or can_take_summary(status) => {
+      self = :waiting(held, now)
+      return none
     }
-    :writing(summary, since) => {
-      fate: SummaryFate = match status.card {
-        :idle => :saved
-        :failed => :card_failed
-        :busy if now - since > timeout => :card_stuck
-        :busy => return none
-      }
-
-      self = :empty
-      Receipt { summary, fate }
-    }
+    :waiting(held, since) => (held, try fate_of_wait(status.card, now - since, timeout))
+    :writing(held, since) => (held, try fate_of_write(status.card, now - since, timeout))
   }
+
+  self = :empty
+  Receipt { summary, fate: summary_fate(fate) }
 }
 
 // Takes in the summary of an encounter that has just ended, or skips it if there's no room.
@@ -68,3 +57,10 @@ pub fn Outbox.start_write(edit self, now: Duration, status: Status) -> Summary? 
 }
 
 fn can_take_summary(status: Status) -> Bool { status.camera is :ready and status.card is not :busy }
+
+table summary_fate(fate: Fate) -> SummaryFate {
+  :saved        => :saved
+  :camera_stuck => :camera_stuck
+  :card_failed  => :card_failed
+  :card_stuck   => :card_stuck
+}

@@ -8,7 +8,7 @@ fn status(camera: CameraState, card: CardState = :idle) -> Status {
 }
 
 fn Outbox.wake(edit self, now: Duration, status: Status, has_turn: Bool = true) -> Receipt? {
-  @settle(now, status, has_turn, 5s)
+  @release(now, status, has_turn, 5s)
 }
 
 fn waiting_from(now: Duration) -> Outbox {
