@@ -843,7 +843,7 @@ pub fn Driver.step(edit self) -> Report uses board.Board {
   situation = Situation {
     now,
     status,
-    is_expecting: @detector is :following(pulse)
+    has_trusted_hint: @detector is :following(pulse)
       and pulse.may_hold_camera(now, @settings)
       and not is_wary,
     needs_flash: @filter.is_set_for_night(),

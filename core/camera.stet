@@ -38,7 +38,7 @@ pub type Camera {
 pub data Situation {
   now: Duration,
   status: Status,
-  is_expecting: Bool,  // There's a hint that the driver trusts.
+  has_trusted_hint: Bool,
   needs_flash: Bool,
   is_wary: Bool = false,
   summary: Summary? = none,  // A new one for the card.
@@ -98,6 +98,8 @@ pub fn Camera.confirm(edit self, sighting: Sighting) {
   @waiting = sighting
 }
 
+// Does one wake's work, in four stages. Each goes by what the one before has left in hand.
+//
 // Left as a call, this adds half to the time of the driver's step.
 pub inline fn Camera.advance(edit self, situation: Situation, settings: Settings) -> Orders {
   claim never allocates
@@ -125,7 +127,7 @@ pub inline fn Camera.advance(edit self, situation: Situation, settings: Settings
   }
 
   // A trusted hint starts an idle camera, and at night its charger.
-  claim if situation.is_expecting
+  claim if situation.has_trusted_hint
       and not (old self).is_occupied()
       and not has_summary_hung(result.receipt) {
     status = situation.status
@@ -135,45 +137,52 @@ pub inline fn Camera.advance(edit self, situation: Situation, settings: Settings
         == (situation.needs_flash and not status.is_flash_charged and is_card_free)
   }
 
-  now = situation.now
-  status = situation.status
-  is_needed = situation.is_expecting or @is_occupied()
+  Situation { now, status, .. } = situation
 
-  // Most hints are grass, so only a confirmed animal makes the camera linger.
+  // These look at what the wake began with, so the camera lingers from the wake that's done with an
+  // animal or a picture. Most hints are grass, so they don't make it linger.
+  is_needed = situation.has_trusted_hint or @is_occupied()
   if @is_occupied() { @last_occupied = now }
+  has_summary_had_turn = @is_powered and @work is :idle
 
-  var receipt =
-    @outbox.release(now, status, @is_powered and @work is :idle, settings.picture_timeout)
-  (write, finished) = @move_picture_on(now, status, settings.picture_timeout)
+  // 1. Old work goes first, so that the wake that finishes it can also start the next.
+  released = @outbox.release(now, status, has_summary_had_turn, settings.picture_timeout)
+  (write, finished) = @advance_picture(now, status, settings.picture_timeout)
+
+  // 2. Cutting the power is the only way to reset a camera or a card that hangs. It comes before
+  // any new work, which would be lost with it.
   is_stuck = finished?.fate is some(:camera_stuck | :card_stuck)
-    or receipt?.fate is some(:camera_stuck | :card_stuck)
-
-  // A receipt leaves the outbox empty, so a skip never takes the place of one.
-  if situation.summary is some(summary) and @outbox.offer(summary, now) is some(skipped) {
-    receipt = skipped
-  }
-
-  // Cutting the power is the only way to reset a camera or a card that hangs.
+    or released?.fate is some(:camera_stuck | :card_stuck)
   if is_stuck { @is_powered = false }
-  trigger = @settle_waiting(situation, settings)
+
+  // 3. New work. An animal won't stay, so it gets the camera ahead of a summary.
+  trigger = @shoot_or_miss(situation, settings)
+  skipped = if situation.summary is some(summary) { @outbox.offer(summary, now) } else { none }
   is_free = @is_powered and not @is_occupied()
   summary_write = if is_free { @outbox.start_write(now, status) } else { none }
 
+  // 4. The power comes last, since a camera that's only switched on now can't start anything yet.
+  // And the charger has to know of any write that has just begun.
   is_lingering = @is_alert and @last_occupied is some(at) and now - at < settings.linger
   @is_alert = not is_stuck and (is_needed or is_lingering)
   @is_powered = @is_alert or (not is_stuck and @is_wanted_for_summary(situation.is_wary))
+  should_charge = @should_charge(situation)
 
-  // The charger's surge could brown the card out, so it waits from the shutter to the write's end.
+  // A release leaves the outbox empty, so no wake has both that and a skip.
+  Orders { should_charge, trigger, write, finished, summary_write, receipt: released else skipped }
+}
+
+// The charger's surge could brown the card out, so it waits from the shutter to the write's end.
+fn Camera.should_charge(self, situation: Situation) -> Bool {
+  status = situation.status
   is_card_safe = not @is_in_use() and status.card is not :busy
-  wants_charge = @is_alert and situation.needs_flash and not status.is_flash_charged
-  should_charge = wants_charge and is_card_safe
-  Orders { should_charge, trigger, write, finished, summary_write, receipt }
+  @is_alert and situation.needs_flash and not status.is_flash_charged and is_card_safe
 }
 
 fn Camera.is_in_use(self) -> Bool { @work is not :idle or @outbox is :writing(_, _) }
 
 // Returns the shot whose write has to start now, and the picture that's now finished with.
-fn Camera.move_picture_on(
+fn Camera.advance_picture(
   edit self,
   now: Duration,
   status: Status,
@@ -195,7 +204,7 @@ fn Camera.move_picture_on(
 }
 
 // Shoots the waiting animal if it can, or gives up if it has left. Returns none if it still waits.
-fn Camera.settle_waiting(edit self, situation: Situation, settings: Settings) -> Trigger? {
+fn Camera.shoot_or_miss(edit self, situation: Situation, settings: Settings) -> Trigger? {
   Sighting { evidence, encounter, place } = try @waiting
   now = situation.now
   obstacle = @obstacle(situation)

@@ -20,16 +20,16 @@ fn Camera.wake(
   camera: CameraState,
   card: CardState = :idle,
   is_flash_charged: Bool = false,
-  is_expecting: Bool = false,
+  has_trusted_hint: Bool = false,
   needs_flash: Bool = true,
 ) -> Orders {
   status = Status { signal: 0, camera, card, is_flash_charged }
-  @advance(Situation { now, status, is_expecting, needs_flash }, Settings {})
+  @advance(Situation { now, status, has_trusted_hint, needs_flash }, Settings {})
 }
 
 fn with_fox_waiting() -> Camera {
   var camera = Camera()
-  _ = camera.wake(300ms, :busy, is_expecting: true)
+  _ = camera.wake(300ms, :busy, has_trusted_hint: true)
   camera.confirm(Sighting { evidence: fox, encounter: 3, place: 2 })
   camera
 }
@@ -45,11 +45,11 @@ test "a hint starts the camera, and the charger if it's dark, but not the shutte
   var camera = Camera()
   expect not camera.wake(0s, :busy, needs_flash: is_dark).should_charge and not camera.is_powered
 
-  orders = camera.wake(1s, :busy, is_expecting: true, needs_flash: is_dark)
+  orders = camera.wake(1s, :busy, has_trusted_hint: true, needs_flash: is_dark)
   expect camera.is_powered and orders.should_charge == is_dark
 
   charged =
-    camera.wake(2s, :ready, is_flash_charged: true, is_expecting: true, needs_flash: is_dark)
+    camera.wake(2s, :ready, is_flash_charged: true, has_trusted_hint: true, needs_flash: is_dark)
   expect camera.is_powered and not charged.should_charge and charged.trigger is none
 
   // The hint came to nothing.
@@ -95,9 +95,9 @@ test "the charger waits from the shutter until the write has ended" {
   (card, fate) = each((CardState.idle, Fate.saved), (CardState.failed, Fate.card_failed))
   var camera = exposing()
   nothing = Orders { should_charge: false, trigger: none, write: none, finished: none }
-  expect camera.wake(1.1s, :busy, is_expecting: true) == nothing
+  expect camera.wake(1.1s, :busy, has_trusted_hint: true) == nothing
   expect camera.wake(1.2s, :has_picture) == Orders { ..nothing, write: night_shot }
-  expect camera.wake(1.3s, :busy, :busy, is_expecting: true) == nothing
+  expect camera.wake(1.3s, :busy, :busy, has_trusted_hint: true) == nothing
   expect camera.wake(1.4s, :ready, card)
     == Orders { ..nothing, should_charge: true, finished: Picture { shot: night_shot, fate } }
 }
@@ -105,7 +105,7 @@ test "the charger waits from the shutter until the write has ended" {
 test "an exposure that hangs is reported, and the power is cut" {
   var camera = exposing()
   expect camera.wake(6s, :busy).finished is none and camera.is_powered
-  expect camera.wake(6001ms, :busy, is_expecting: true).finished?.fate == :camera_stuck
+  expect camera.wake(6001ms, :busy, has_trusted_hint: true).finished?.fate == :camera_stuck
   expect not camera.is_powered and not camera.is_occupied()
 }
 
@@ -121,5 +121,6 @@ test "a write that hangs is reported, and the charger stays off while the card i
   _ = camera.wake(2s, :has_picture)
   expect camera.wake(7s, :busy, :busy).finished is none and camera.is_powered
   expect camera.wake(7001ms, :busy, :busy).finished?.fate == :card_stuck and not camera.is_powered
-  expect not camera.wake(8s, :busy, :busy, is_expecting: true).should_charge and camera.is_powered
+  expect not camera.wake(8s, :busy, :busy, has_trusted_hint: true).should_charge
+    and camera.is_powered
 }
