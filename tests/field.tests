@@ -1,76 +1,17 @@
-// The whole driver on the simulated board, which panics if a rule of the hardware is broken.
+// The whole driver on the simulated board.
 import random
 import trapwake {
-  Account, Bounds, Change, Direction, Driver, Fate, Load, Miss, MissReason, Receipt, Settings, Shot,
-  Summary, SummaryFate, Thresholds, Trigger, Trouble,
+  Account, Bounds, Direction, Fate, Load, MissReason, Receipt, Settings, Shot, Summary, SummaryFate,
+  Trouble,
 }
-import trapwake/board { Board, Pins }
+import trapwake/board { Pins }
 import trapwake/scene { Glint, Scene, Spike, Visit, Weather }
-import trapwake/simulator { Fault, Hardware, Simulator }
-
-const day = Weather { celsius: 15.0, lux: 20_000.0 }
-const night = Weather { celsius: 8.0, lux: 0.0 }
-
-// In this air the thresholds start at 80 and 160, and this fox makes pulses of 700 counts.
-const mild = Weather { celsius: 10.0, lux: 20_000.0 }
-const resting = Thresholds { hint: 80, confirm: 160 }
-
-fn fox(at: Duration, crossing: Duration = 2s) -> Visit { Visit { at, crossing, size: 35.0 } }
-
-data Notice { at: Duration, trouble: Trouble, change: Change }
-
-// A trap, and all that it has reported.
-type Trial {
-  driver: Driver,
-  board: Simulator,
-  triggers: List<Trigger> = [],
-  fates: List<Fate> = [],
-  notices: List<Notice> = [],
-
-  // Each of these has the time that it was reported.
-  summaries: List<(Duration, Summary)> = [],
-  receipts: List<(Duration, Receipt)> = [],
+import trapwake/simulator { Fault, Hardware }
+import ./scenery {
+  Percent, between, body_size, dawn, day, deer, dusk, five_glints, fox, glints_at, heading,
+  headlights, hind, in_file, mild, mild_night, names, night, resting, windy_afternoon,
 }
-
-fn Trial.new(
-  take scene: Scene,
-  settings: Settings = Settings {},
-  hardware: Hardware = Hardware {},
-) -> Trial {
-  Trial { driver: Driver(settings), board: Simulator(scene, hardware) }
-}
-
-fn Trial.run_until(edit self, end: Duration) {
-  with Board = edit @board {
-    while @driver.now() < end {
-      report = @driver.step()
-      if report.trigger is some(trigger) { @triggers.push(trigger) }
-      if report.picture is some(picture) { @fates.push(picture.fate) }
-      if report.summary is some(summary) { @summaries.push((@driver.now(), summary)) }
-      if report.receipt is some(receipt) { @receipts.push((@driver.now(), receipt)) }
-      for trouble in Trouble.all {
-        if report.change(trouble) is some(change) {
-          @notices.push(Notice { at: @driver.now(), trouble, change })
-        }
-      }
-    }
-  }
-}
-
-fn Trial.subjects(self) -> List<Text> {
-  @board.photos.map(photo => photo.subject?.name else "nothing")
-}
-
-// When a trouble began and when it ended, if that's all that has been reported.
-fn Trial.spell(self, trouble: Trouble) -> (Duration, Duration) {
-  expect @notices.map(notice => (notice.trouble, notice.change))
-    == [(trouble, Change.began), (trouble, Change.ended)]
-  (@notices[0].at, @notices[1].at)
-}
-
-fn Trial.misses(self) -> List<MissReason> {
-  @triggers.filter_map(trigger => if trigger is :miss(miss) { miss.reason } else { none })
-}
+import ./trial { Notice, Trial, is_near }
 
 test "an animal gets one picture, with its direction, at any pace and in any light" {
   weather = each(day, night, Weather { ..day, celsius: 38.0 })
@@ -82,7 +23,7 @@ test "an animal gets one picture, with its direction, at any pace and in any lig
   shot = trial.board.photos[0].shot
   expect trial.triggers == [:shot(shot)]
   expect shot.has_flash == (weather == night)
-  expect shot.evidence.direction == if visit.is_from_left { :left_to_right } else { :right_to_left }
+  expect shot.evidence.direction == heading(visit.is_from_left)
 }
 
 test "an animal that outruns the camera is a miss, and the one behind it finds the camera ready" {
@@ -93,20 +34,11 @@ test "an animal that outruns the camera is a miss, and the one behind it finds t
 }
 
 test "a deer that ambles past doesn't hide the fox that comes a minute later" {
-  visits = [Visit { at: 20s, name: "deer", size: 90.0, crossing: 8s }, Visit { at: 80s }]
+  visits = [deer(20s, 8s), Visit { at: 80s }]
   var trial = Trial(Scene([day], visits))
   trial.run_until(90s)
   expect trial.subjects() == ["deer", "fox"]
 }
-
-type Percent = Int where 0 <= it <= 100
-
-fn between(low: Duration, high: Duration, part: Percent) -> Duration {
-  low + (high - low) * part / 100
-}
-
-// From a hare to a deer.
-fn body_size(part: Percent) -> F64 { 20.0 + 0.7 * F64(part) }
 
 test "a lone animal never raises the thresholds" (
   slowness: Percent,
@@ -137,7 +69,7 @@ test "a faint animal on a warm day is caught, though that signal would be ignore
 test "a rising wind makes no pictures, and a deer is still caught in it" {
   seed = each(u64(1), 2, 3)
   weather = [Weather { ..day, at: 10s }, Weather { ..day, at: 2m, grass: 300.0 }]
-  var trial = Trial(Scene(weather, [Visit { at: 8m, name: "deer", size: 90.0 }], seed: seed))
+  var trial = Trial(Scene(weather, [deer(8m, 2s)], seed: seed))
   trial.run_until(10m)
   expect trial.subjects() == ["deer"]
 }
@@ -164,7 +96,7 @@ test "a fox that comes two seconds after a glint has faded is photographed" {
 test "a glint doesn't give the fox behind it the wrong direction" {
   has_glint = each(true, false)
   glints: List<Glint> = if has_glint { [Glint { at: 20s }] } else { [] }
-  var trial = Trial(Scene([mild], [Visit { ..fox(22s), is_from_left: false }], glints))
+  var trial = Trial(Scene([mild], [fox(22s, is_from_left: false)], glints))
   trial.run_until(30s)
   [:shot(shot)] = trial.triggers else panic("there wasn't one shot")
   expect shot.evidence.direction == if has_glint { :unknown } else { :right_to_left }
@@ -178,7 +110,7 @@ test "an animal is photographed however soon it follows a glint's calm, and neve
   is_night: Bool,
   is_glint_above: Bool,
 ) {
-  // The glint is over at 11 s. README.md has what a far brighter one or a slower animal can cost.
+  // The glint is over at 11 s.
   visit = Visit {
     at: between(11.6s, 15s, delay),
     crossing: between(1s, 4s, slowness),
@@ -190,8 +122,7 @@ test "an animal is photographed however soon it follows a glint's calm, and neve
   var trial = Trial(Scene([if is_night { night } else { day }], [visit], [glint]))
   trial.run_until(25s)
   expect trial.subjects() == ["fox"] and trial.misses() == []
-  expect trial.board.photos[0].shot.evidence.direction
-    != if is_from_left { :right_to_left } else { :left_to_right }
+  expect trial.board.photos[0].shot.evidence.direction != heading(not is_from_left)
 }
 
 // The times from 20 s on, for an hour.
@@ -203,7 +134,7 @@ test "an hour of a loose wire or of glints has the camera on for under 20 second
   // The fifth pulse is given up on three seconds after its peak, and the last after its calm.
   (scene, fifth_alarm, last_alarm) = each(
     (Scene([mild], spikes: hour_of(3.3s).map(at => Spike { at })), 36.2s, 3617.6s),
-    (Scene([mild], glints: hour_of(61s).map(at => Glint { at })), 267.25s, 3620.4s),
+    (Scene([mild], glints: glints_at(hour_of(61s))), 267.25s, 3620.4s),
   )
 
   var trial = Trial(scene)
@@ -218,21 +149,18 @@ test "an hour of a loose wire or of glints has the camera on for under 20 second
   expect 10m < ended - last_alarm < 10m + 1.1s
 }
 
-fn bright_glints(times: [Duration]) -> List<Glint> { times.map(at => Glint { at, counts: 1500.0 }) }
-
 test "five glints don't hide the fox that comes five minutes later" {
-  var trial = Trial(Scene([mild], [fox(450s)], bright_glints([30s, 60s, 90s, 120s, 150s])))
+  glints = glints_at([30s, 60s, 90s, 120s, 150s], 1500.0)
+  var trial = Trial(Scene([mild], [fox(450s)], glints))
   trial.run_until(460s)
   expect trial.subjects() == ["fox"]
 }
 
 test "a wary trap starts the camera at the confirmation, so it misses a fast fox" {
   (glints, crossing, is_caught) = each((5, 1.5s, true), (5, 800ms, false), (4, 800ms, true))
-  times = List.filled_by(glints, index => 150s - 30s * index)
-  var trial = Trial(Scene([mild], [fox(170s, crossing)], bright_glints(times)))
+  var trial = Trial(Scene([mild], [fox(170s, crossing)], five_glints[..glints]))
   trial.run_until(160s)
-  while not trial.board.pins.is_camera_on { trial.run_until(trial.driver.now() + 1us) }
-  started_at = trial.driver.now()
+  started_at = trial.run_to(so_far => so_far.board.pins.is_camera_on)
   trial.run_until(180s)
   if is_caught {
     expect trial.subjects() == ["fox"]
@@ -240,8 +168,7 @@ test "a wary trap starts the camera at the confirmation, so it misses a fast fox
     expect trial.misses() == [:camera_not_ready]
   }
 
-  [:shot(Shot { evidence, .. }) | :miss(Miss { evidence, .. })] =
-    trial.triggers else panic("there wasn't one trigger")
+  [evidence] = trial.evidence() else panic("there wasn't one trigger")
   expect started_at == if glints == 5 { evidence.second.at } else { evidence.hinted_at }
 }
 
@@ -250,25 +177,11 @@ test "spikes on either side stop pairing up once the trap is wary" {
   spikes =
     hour_of(2s).map(at => Spike { at, counts: if dice.chance(0.5) { 1000.0 } else { -1000.0 } })
   var trial = Trial(Scene([mild], spikes: spikes))
-  while not trial.driver.has(:wary) and trial.driver.now() < 5m {
-    trial.run_until(trial.driver.now() + 1us)
-  }
+  expect trial.run_to(so_far => so_far.driver.has(:wary)) < 5m
 
   before = trial.triggers.size
   trial.run_until(1h + 20s)
   expect before > 0 and trial.triggers.size == before
-}
-
-// A night that's lit by headlights for this long.
-fn headlights(at: Duration, length: Duration) -> List<Weather> {
-  dark = Weather { ..mild, lux: 0.0 }
-  lit = Weather { ..mild, lux: 500.0 }
-  [
-    Weather { ..dark, at: at - 1us },
-    Weather { ..lit, at },
-    Weather { ..lit, at: at + length },
-    Weather { ..dark, at: at + length + 1us },
-  ]
 }
 
 test "a fox that comes just after headlights is photographed with the flash" {
@@ -385,7 +298,7 @@ test "the account agrees with the board's own meter, and the processor sleeps" {
 }
 
 test "the simulated board can show all three troubles at once" {
-  var trial = Trial(Scene([mild], glints: bright_glints([30s, 60s, 90s, 120s, 150s])))
+  var trial = Trial(Scene([mild], glints: five_glints))
   trial.run_until(3m)
   trial.board.fault = :comparator_chatters
   trial.run_until(3m + 30s)
@@ -405,20 +318,13 @@ test "the simulated board can show all three troubles at once" {
   ]
 }
 
-// The encounter and the place of each picture on the card.
-fn Trial.places(self) -> List<(Int, Int)> {
-  @board.photos.map(photo => (photo.shot.encounter, photo.shot.place))
-}
-
-fn is_near(time: Duration, expected: Duration) -> Bool { -100ms < time - expected < 100ms }
-
 test "foxes within a minute of each other are one encounter, and a later one begins the next" {
   var trial = Trial(Scene([mild], [fox(20s), fox(79s), fox(141s)]))
   trial.run_until(150s)
   expect trial.places() == [(1, 1), (1, 2), (2, 1)]
 
   confirmed = trial.board.photos.map(photo => photo.shot.evidence.second.at)
-  [(reported_at, summary)] = trial.summaries else panic("there wasn't one summary")
+  (reported_at, summary) = trial.only_summary()
   expect confirmed[1] + 1m < reported_at < confirmed[2]
   expect summary == Summary {
     number: 1,
@@ -433,22 +339,22 @@ test "foxes within a minute of each other are one encounter, and a later one beg
 }
 
 test "a glint neither begins an encounter nor prolongs one" {
-  var trial = Trial(Scene([mild], [fox(100s)], bright_glints([20s, 150s])))
+  var trial = Trial(Scene([mild], [fox(100s)], glints_at([20s, 150s], 1500.0)))
   trial.run_until(each(20.5s, 99s))
   expect trial.driver.open_encounter() is none
 
   trial.run_until(5m)
-  [(reported_at, summary)] = trial.summaries else panic("there wasn't one summary")
+  (reported_at, summary) = trial.only_summary()
   expect summary.number == 1 and is_near(summary.last_at, 101.1s) and reported_at < 162.2s
 }
 
 test "an encounter ends only at the wake after its picture is given up on" {
   var trial = Trial(Scene([mild], [fox(20s)]), Settings { encounter_gap: 1s })
   trial.board.fault = :card_hangs
-  while trial.fates == [] { trial.run_until(trial.driver.now() + 1us) }
+  _ = trial.run_to(so_far => so_far.fates.size > 0)
   expect trial.fates == [:card_stuck] and trial.summaries == []
 
-  trial.run_until(trial.driver.now() + 1us)
+  trial.step()
   expect trial.summaries is [(_, Summary { number: 1, shots: 1, misses: 0, saved: 0, .. })]
 }
 
@@ -462,46 +368,20 @@ test "an open encounter keeps nothing on, and costs no wake" {
   expect open.board.meter == closed.board.meter
 }
 
-// Animals in file from this time on, with pulses of these heights in mild air. Each is named for
-// its position, from 1.
-fn in_file(
-  heights: [Int],
-  from: Duration = 20s,
-  spacing: Duration = 2s,
-  is_from_left: Bool = true,
-) -> List<Visit> {
-  List.filled_by(heights.size, index => Visit {
-    at: from + spacing * index,
-    name: "{index + 1}",
-    size: F64(heights[index]) / 20.0,
-    is_from_left,
-  })
-}
-
-fn deer(count: Size) -> List<Int> { List.filled(count, 1500) }
-
-// The names of the first so many in a file.
-fn names(count: Size) -> List<Text> { List.filled_by(count, index => "{index + 1}") }
-
-const mild_night = Weather { ..mild, lux: 0.0 }
-
 test "each deer in a file gets one picture, and none is learned as grass" {
   count = each(1, 10, 20)
   is_from_left = each(true, false)
-  herd = in_file(deer(count), spacing: each(2s, 2.4s), is_from_left: is_from_left)
+  herd = in_file(count, hind(20s, is_from_left), lag: each(0s, 400ms))
   var trial = Trial(Scene([each(mild, mild_night)], herd))
   trial.run_until(75s)
   expect trial.subjects() == names(count) and trial.triggers.size == count
   expect trial.places() == List.filled_by(count, index => (1, index + 1))
-  expect trial.board.photos.all(
-    photo => photo.shot.evidence.direction
-      == if is_from_left { :left_to_right } else { :right_to_left }
-  )
+  expect trial.board.photos.all(photo => photo.shot.evidence.direction == heading(is_from_left))
   expect trial.driver.thresholds() == resting
 }
 
 test "the fox behind a herd is photographed, and one summary has them all" {
-  var trial = Trial(Scene([mild], in_file(deer(10)) + [Visit { ..fox(70s), is_from_left: false }]))
+  var trial = Trial(Scene([mild], in_file(10, hind(20s)) + [fox(70s, is_from_left: false)]))
   trial.run_until(10s)
   expect trial.driver.open_encounter() is none
 
@@ -512,7 +392,7 @@ test "the fox behind a herd is photographed, and one summary has them all" {
   expect trial.driver.open_encounter() is none
   expect trial.subjects() == names(10) + ["fox"] and trial.places()[10] == (1, 11)
 
-  [(reported_at, summary)] = trial.summaries else panic("there wasn't one summary")
+  (reported_at, summary) = trial.only_summary()
   expect 131s < reported_at < 133s
   expect is_near(summary.first_at, 21.1s) and is_near(summary.last_at, 71.1s)
   expect summary is Summary {
@@ -529,30 +409,33 @@ test "the fox behind a herd is photographed, and one summary has them all" {
 
 test "a herd past the limit is learned as grass, and its encounter is still reported" {
   (count, settings, caught) = each((25, Settings {}, 20), (10, Settings { herd_limit: 1 }, 1))
-  var trial = Trial(Scene([mild], in_file(deer(count))), settings)
+  var trial = Trial(Scene([mild], in_file(count, hind(20s))), settings)
   trial.run_until(130s)
   expect trial.subjects() == names(caught) and trial.triggers.size == caught
   expect trial.driver.thresholds().hint > 80 and trial.driver.thresholds().confirm > 160
-  expect trial.summaries.map(((_, summary)) => summary.saved) == [caught]
+  expect trial.reported().map(summary => summary.saved) == [caught]
 }
 
 test "only a large animal is followed, and the owner says what's large" {
   (height, large_factor, caught) =
     each((600, 4, 1), (700, 4, 10), (600, 3, 10), (1500, Int.max_value(), 1))
-  var trial = Trial(Scene([mild], in_file(List.filled(10, height))), Settings { large_factor })
+  herd = in_file(10, Visit { ..hind(20s), size: F64(height) / 20.0 })
+  var trial = Trial(Scene([mild], herd), Settings { large_factor })
   trial.run_until(50s)
   expect trial.subjects() == names(caught) and trial.triggers.size == caught
 }
 
 test "fawns between deer aren't photographed, and aren't learned as grass" {
-  var trial = Trial(Scene([mild], in_file([1500, 400, 1500, 400, 1500, 400, 1500, 400, 1500])))
+  var herd = in_file(9, hind(20s))
+  for index in 1..9 by 2 { herd[index].size = 20.0 }
+  var trial = Trial(Scene([mild], herd))
   trial.run_until(50s)
   expect trial.subjects() == ["1", "3", "5", "7", "9"] and trial.triggers.size == 5
   expect trial.driver.thresholds() == resting
 }
 
 test "a herd at night with a dead charger is a miss for each deer" {
-  var trial = Trial(Scene([mild_night], in_file(deer(10))))
+  var trial = Trial(Scene([mild_night], in_file(10, hind(20s))))
   trial.board.fault = :charger_dead
   trial.run_until(2m)
   expect trial.misses() == List.filled(10, MissReason.flash_not_ready)
@@ -560,11 +443,9 @@ test "a herd at night with a dead charger is a miss for each deer" {
 }
 
 test "a wary trap follows a herd, once its first deer has started the camera" {
-  glints = bright_glints([30s, 60s, 90s, 120s, 150s])
-  var trial = Trial(Scene([mild], in_file(deer(10), from: 170s), glints))
+  var trial = Trial(Scene([mild], in_file(10, hind(170s)), five_glints))
   trial.run_until(160s)
-  while not trial.board.pins.is_camera_on { trial.run_until(trial.driver.now() + 1us) }
-  started_at = trial.driver.now()
+  started_at = trial.run_to(so_far => so_far.board.pins.is_camera_on)
   trial.run_until(200s)
   expect trial.driver.has(:wary) and started_at == trial.board.photos[0].shot.evidence.second.at
   expect trial.subjects() == names(10)
@@ -572,35 +453,11 @@ test "a wary trap follows a herd, once its first deer has started the camera" {
 }
 
 test "with no gap each deer is an encounter, and the herd limit counts from the last calm" {
-  herds = in_file(deer(20)) + in_file(deer(25), from: 62s)
+  herds = in_file(20, hind(20s)) + in_file(25, hind(62s))
   var trial = Trial(Scene([each(mild, mild_night)], herds), Settings { encounter_gap: 0s })
   trial.run_until(2m)
   expect trial.subjects() == names(20) + names(20)
   expect trial.places() == List.filled_by(40, index => (index + 1, 1))
-}
-
-// Steps until this is true of the trial, and returns the time of that wake.
-fn Trial.run_to(edit self, is_there: fn(Trial) -> Bool) -> Duration {
-  deadline = @driver.now() + 1h
-  while not is_there(self) {
-    expect @driver.now() < deadline
-    @run_until(@driver.now() + 1us)
-  }
-
-  @driver.now()
-}
-
-// Returns the time of the last wake before the card was next busy, which is when that write began.
-fn Trial.run_into_write(edit self) -> Duration {
-  before = @driver.account.card
-  @run_to(so_far => so_far.driver.account.card > before) - (@driver.account.card - before)
-}
-
-fn Trial.reported(self) -> List<Summary> { @summaries.map(((_, summary)) => summary) }
-
-// Each fate, with its summary's number.
-fn Trial.summary_fates(self) -> List<(Int, SummaryFate)> {
-  @receipts.map(((_, receipt)) => (receipt.summary.number, receipt.fate))
 }
 
 test "a summary is on the card a second after it's reported, and the camera goes off at once" {
@@ -609,7 +466,7 @@ test "a summary is on the card a second after it's reported, and the camera goes
   expect trial.subjects() == ["fox"] and trial.board.summaries == []
 
   began_at = trial.run_into_write()
-  [(reported_at, summary)] = trial.summaries else panic("there wasn't one summary")
+  (reported_at, summary) = trial.only_summary()
   expect 81.1s < reported_at < 82.2s and is_near(began_at - reported_at, 600ms)
 
   saved_at = trial.run_to(so_far => so_far.receipts.size > 0)
@@ -690,28 +547,23 @@ test "a summary is skipped while an earlier one has no fate" {
   expect is_near(trial.receipts[1].0, 27.2s)
 }
 
-// A trap that's wary from 153 s until 753 s, with a fox at 170 s and these after it.
-fn wary_trial(later: [Visit]) -> Trial {
-  Trial(Scene([mild], [fox(170s)] + later, bright_glints([30s, 60s, 90s, 120s, 150s])))
-}
-
 test "a wary trap holds a summary at no cost, and writes it when the wariness ends" {
-  var trial = wary_trial([])
-  trial.run_until(200s)
+  var trial = Trial(Scene([mild], [fox(80s)], five_glints))
+  trial.run_until(110s)
   before = trial.board.meter
-  trial.run_until(750s)
+  trial.run_until(660s)
   expect trial.summaries.size == 1 and trial.receipts == []
   expect trial.board.meter.camera == before.camera
   expect trial.board.meter.processor - before.processor <= 100us * 551
 
-  trial.run_until(760s)
+  trial.run_until(670s)
   (_, ended) = trial.spell(:wary)
   expect trial.board.summaries == trial.reported() and is_near(trial.receipts[0].0 - ended, 1s)
 }
 
 test "a wary trap writes the summary that it holds once the next animal has started the camera" {
   crossing = each(2s, 300ms)
-  var trial = wary_trial([fox(300s, crossing)])
+  var trial = Trial(Scene([mild], [fox(170s), fox(300s, crossing)], five_glints))
   trial.run_until(305s)
   expect trial.driver.has(:wary) and trial.summary_fates() == [(1, SummaryFate.saved)]
   expect trial.board.photos.size == if crossing == 2s { 2 } else { 1 }
@@ -730,7 +582,7 @@ test "a summary doesn't take up the lingering that a hang cut short" {
 test "a summary waits behind a herd for longer than the timeout, and is still saved" {
   // The first deer is confirmed before the camera is ready for the summary, and from then on each
   // is waiting by the time that the last one's slow write ends.
-  herd = in_file(deer(8), from: 80.1s)
+  herd = in_file(8, hind(80.1s))
   var trial =
     Trial(Scene([mild], [fox(20s)] + herd), hardware: Hardware { camera_start: 1.5s, write: 2s })
   trial.run_until(120s)
@@ -750,21 +602,8 @@ test "a fox that comes at any moment of a summary's write is photographed, and b
   expect trial.board.summaries.size == 2 and trial.board.summaries == trial.reported()
 }
 
-// Six deer in file, each arriving one crossing after the last. They're named as `in_file`'s are.
-fn six_deer(from: Duration, is_from_left: Bool = true, crossing: Duration = 3s) -> List<Visit> {
-  in_file(List.filled(6, 1800), from, crossing, is_from_left)
-    .map(visit => Visit { ..visit, crossing })
-}
-
-// The direction of each shot and miss.
-fn Trial.directions(self) -> List<Direction> {
-  @triggers.map(trigger => match trigger {
-    :shot(Shot { evidence, .. }) | :miss(Miss { evidence, .. }) => evidence.direction
-  })
-}
-
 test "a glint doesn't reverse the herd behind it" {
-  herd = six_deer(each(21.5s, 22s, 23s), is_from_left: false)
+  herd = in_file(6, deer(each(21.5s, 22s, 23s), is_from_left: false))
   var trial = Trial(Scene([mild], herd, [Glint { at: 20s }]))
   var unlit = Trial(Scene([mild], herd))
   trial.run_until(110s)
@@ -774,18 +613,15 @@ test "a glint doesn't reverse the herd behind it" {
   expect unlit.board.summaries is [Summary { shots: 6, right_to_left: 6, .. }]
 }
 
-const windy_afternoon = Weather { celsius: 25.0, lux: 20_000.0, grass: 140.0 }
-
 test "no deer of a herd in afternoon wind goes the wrong way" {
   from = 1s * each(100..200)
-  var trial = Trial(Scene([windy_afternoon], six_deer(from)))
+  var trial = Trial(Scene([windy_afternoon], in_file(6, deer(from))))
   trial.run_until(from + 25s)
   expect trial.board.photos.size > 0 and not trial.directions().has(:right_to_left)
 }
 
 test "no deer past the herd limit goes the wrong way in a frost" {
-  herd =
-    in_file(List.filled(40, 1800), spacing: 2.5s).map(visit => Visit { ..visit, crossing: 2.5s })
+  herd = in_file(40, deer(20s, 2.5s))
   var trial = Trial(Scene([Weather { ..mild, celsius: -10.0 }], herd))
   trial.run_until(130s)
   expect trial.subjects()[..20] == names(20)
@@ -793,15 +629,11 @@ test "no deer past the herd limit goes the wrong way in a frost" {
   expect not trial.directions().has(:right_to_left)
 }
 
-fn heading(is_from_left: Bool) -> Direction {
-  if is_from_left { :left_to_right } else { :right_to_left }
-}
-
 test "a fox that comes the other way is unknown, until there have been two seconds of calm" {
   // The first fox's signal is calm from 21.96 s, and the second's hint is 0.04 s after it comes.
   (at, is_parted) = each((23s, false), (23.8s, false), (24s, true), (25s, true))
   is_from_left = each(true, false)
-  scene = Scene([each(mild, mild_night)], [fox(20s), Visit { ..fox(at), is_from_left }])
+  scene = Scene([each(mild, mild_night)], [fox(20s), fox(at, 2s, is_from_left)])
   var trial = Trial(scene, Settings { encounter_gap: each(0s, 1m) })
   trial.run_until(30s)
   expect trial.subjects() == ["fox", "fox"]
@@ -812,7 +644,7 @@ test "a fox that comes the other way is unknown, until there have been two secon
 }
 
 test "everything close behind an unknown animal is unknown" {
-  visits = [20s, 23s, 26s, 31s].map(at => Visit { ..fox(at), is_from_left: at != 23s })
+  visits = [20s, 23s, 26s, 31s].map(at => fox(at, is_from_left: at != 23s))
   var trial = Trial(Scene([mild], visits))
   trial.run_until(100s)
   expect trial.directions() == [Direction.left_to_right, :unknown, :unknown, :left_to_right]
@@ -827,8 +659,8 @@ test "wind never turns a deer in a herd round" (
 ) {
   // The trap has had time to learn the wind, which is too weak to hide the first deer.
   weather = Weather { ..windy_afternoon, grass: 1.4 * F64(wind) }
-  var trial =
-    Trial(Scene([weather], six_deer(100s, is_from_left, between(2s, 4s, slowness)), seed: seed))
+  herd = in_file(6, deer(100s, between(2s, 4s, slowness), is_from_left))
+  var trial = Trial(Scene([weather], herd, seed: seed))
   trial.run_until(99s)
   before = trial.triggers.size
   trial.run_until(130s)
@@ -837,21 +669,21 @@ test "wind never turns a deer in a herd round" (
 
 test "a spike doesn't hide the deer that come from the right a second later" {
   count = each(1, 6)
-  herd = six_deer(21s, is_from_left: false)
-  var trial = Trial(Scene([mild], herd[..count], spikes: [Spike { at: 20s }]))
+  herd = in_file(count, deer(21s, is_from_left: false))
+  var trial = Trial(Scene([mild], herd, spikes: [Spike { at: 20s }]))
   trial.run_until(50s)
   expect trial.subjects() == names(count) and not trial.directions().has(:left_to_right)
 }
 
 test "a bright glint doesn't hide a fox from the right" {
   glint = Glint { at: 20s, counts: 2500.0 }
-  var trial = Trial(Scene([mild], [Visit { ..fox(22s), is_from_left: false }], [glint]))
+  var trial = Trial(Scene([mild], [fox(22s, is_from_left: false)], [glint]))
   trial.run_until(30s)
   expect trial.subjects() == ["fox"] and not trial.directions().has(:left_to_right)
 }
 
 test "two glints don't hide the herd that comes well after them" {
-  var trial = Trial(Scene([mild], six_deer(25s), [Glint { at: 20s }, Glint { at: 22.5s }]))
+  var trial = Trial(Scene([mild], in_file(6, deer(25s)), glints_at([20s, 22.5s])))
   trial.run_until(50s)
   expect trial.subjects() == names(6) and trial.driver.thresholds() == resting
 }
@@ -906,12 +738,8 @@ test "no row of glints or spikes has the camera on for more than five hints" (
   expect trial.triggers == [] and trial.board.meter.camera < 3.3s * 5
 }
 
-// The filter moves a little after 30 s in both, and the sensor is ignored until about 31.5 s.
-const dusk = [Weather { ..mild, at: 25s, lux: 100.0 }, Weather { ..mild_night, at: 26s }]
-const dawn = [Weather { ..mild_night, at: 15s }, Weather { ..mild, at: 16s, lux: 100.0 }]
-
 test "a herd that arrives as the filter moves is photographed, and so is the fox behind it" {
-  var trial = Trial(Scene(each(dusk, dawn), six_deer(31s) + [fox(100s)]))
+  var trial = Trial(Scene(each(dusk, dawn), in_file(6, deer(31s)) + [fox(100s)]))
   trial.run_until(110s)
   expect trial.subjects().last_items(6) == names(6)[1..] + ["fox"]
   expect not trial.directions().has(:right_to_left) and trial.directions().last() == :left_to_right
@@ -938,7 +766,7 @@ test "whenever a herd meets the filter's move, each deer behind the first gets a
   is_from_left: Bool,
   is_dusk: Bool,
 ) {
-  herd = six_deer(between(29.5s, 32.5s, delay), is_from_left, between(2s, 4s, slowness))
+  herd = in_file(6, deer(between(29.5s, 32.5s, delay), between(2s, 4s, slowness), is_from_left))
   var trial = Trial(Scene(if is_dusk { dusk } else { dawn }, herd))
   trial.run_until(60s)
   expect trial.subjects() == names(6) or trial.subjects() == names(6)[1..]
@@ -961,9 +789,6 @@ test "a lone animal that meets the filter's move never raises the thresholds" (
   expect not trial.subjects().has("nothing")
     and not trial.directions().has(heading(not is_from_left))
 }
-
-// These make the trap wary from 63 s.
-const five_glints = [20s, 30s, 40s, 50s, 60s].map(at => Glint { at })
 
 test "a wary trap misses a fast fox that comes just after a glint, as it does without it" {
   glints = each(five_glints + [Glint { at: 100s }], five_glints)
@@ -992,13 +817,12 @@ test "a glint on an animal's side lends it no time in the frame, however soon it
   scene = Scene([if is_night { mild_night } else { mild }], [visit], earlier + [glint])
   var trial = Trial(scene, hardware: Hardware { camera_start })
   trial.run_until(76s)
-  [:shot(Shot { evidence, .. }) | :miss(Miss { evidence, .. })] =
-    trial.triggers else panic("there wasn't one trigger")
+  [evidence] = trial.evidence() else panic("there wasn't one trigger")
   expect evidence.first.at >= visit.at and not trial.subjects().has("nothing")
 }
 
 test "a spike that makes the trap wary delays the picture of the deer behind it" {
-  visit = Visit { at: 61s, name: "deer", crossing: 3s, size: 90.0, is_from_left: false }
+  visit = deer(61s, is_from_left: false)
   var trial = Trial(Scene([mild], [visit], five_glints[..4], spikes: [Spike { at: 60s }]))
   var unspiked = Trial(Scene([mild], [visit], five_glints[..4]))
   trial.run_until(70s)
@@ -1011,8 +835,8 @@ test "a spike that makes the trap wary delays the picture of the deer behind it"
 }
 
 test "a fast fox that comes late in a row of glints is a miss" {
-  glints = [20s, 22.7s].map(at => Glint { at, counts: 3000.0 })
-  visit = Visit { ..fox(25.8s, 800ms), is_from_left: false }
+  glints = glints_at([20s, 22.7s], 3000.0)
+  visit = fox(25.8s, 800ms, is_from_left: false)
   var trial = Trial(Scene([mild_night], [visit], glints))
   var after_one = Trial(Scene([mild_night], [visit], glints[1..]))
   trial.run_until(35s)
@@ -1045,20 +869,20 @@ test "a glint that's too weak to confirm is learned, and hides a faint animal bu
 }
 
 test "a herd keeps its direction in air that's hotter than its coats" {
-  var trial = Trial(Scene([Weather { ..mild, celsius: 38.0 }], six_deer(20s)))
+  var trial = Trial(Scene([Weather { ..mild, celsius: 38.0 }], in_file(6, deer(20s))))
   trial.run_until(110s)
   expect trial.subjects() == names(6) and trial.triggers.size == 6
   expect trial.board.summaries is [Summary { shots: 6, left_to_right: 6, .. }]
 }
 
 test "a deer in air that's nearly as warm as its coat is photographed, with no direction" {
-  var trial = Trial(Scene([Weather { ..mild, celsius: 29.0 }], six_deer(20s)[..1]))
+  var trial = Trial(Scene([Weather { ..mild, celsius: 29.0 }], [deer(20s)]))
   trial.run_until(30s)
-  expect trial.subjects() == names(1) and trial.directions() == [:unknown]
+  expect trial.subjects() == ["deer"] and trial.directions() == [:unknown]
 }
 
 test "a running herd at night outpaces the flash, so every other deer is a miss" {
-  herd = in_file(List.filled(10, 1800), spacing: 1s).map(visit => Visit { ..visit, crossing: 1s })
+  herd = in_file(10, deer(20s, 1s))
   var trial = Trial(Scene([mild_night], herd))
   trial.run_until(100s)
   expect trial.subjects() == ["1", "3", "5", "7", "9"]
